@@ -1,0 +1,28 @@
+// An audit record, and the key that puts records in order.
+import json { Json }
+import time
+
+// Keys are ordered by time, and then by the bytes of the id.
+pub data RecordKey is Json { time: time.Timestamp, id: Text }
+pub RecordKey is Ordered
+
+// `line` is the whole record, as JSON on one line.
+pub data Record { key: RecordKey, line: Text }
+
+// Apart from its key, a record is only passed on. So it may repeat a name, or nest to any depth.
+pub fn parse_json(source: [u8]) -> json.Doc {
+  json.parse_with(source, json.Options { allow_duplicates: true, keep_deeper_raw: true })
+}
+
+pub fn Record.from_json(node: json.Node) -> Record {
+  Record { key: RecordKey.from_json(node), line: node.json() }
+}
+
+// Returns the key of a line that an export wrote, or none if it isn't a record.
+pub fn RecordKey.of_line(line: [u8]) -> RecordKey? {
+  RecordKey.from_json(parse_json(line).root()) catch _ { none }
+}
+
+fn RecordKey.from_json(node: json.Node) -> RecordKey {
+  RecordKey { time: node.at("time").decode<time.Timestamp>(), id: node.at("id").text() }
+}

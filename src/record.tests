@@ -1,0 +1,52 @@
+fn key_at(time: Str, id: Str) -> RecordKey {
+  line = json.object().put("time", Text(time)).put("id", Text(id)).finish()
+  RecordKey.of_line(line) else panic("the test's time is valid")
+}
+
+fn read_record(source: Str) -> Record { Record.from_json(parse_json(source).root()) }
+
+test "keys are in order of time, and then of id" {
+  expect key_at("2027-01-01T00:00:00Z", "z") < key_at("2027-01-01T00:00:00.000000001Z", "a")
+  expect key_at("2027-01-01T00:00:00Z", "10") < key_at("2027-01-01T00:00:00Z", "9")
+  expect key_at("1969-12-31T23:59:59.5Z", "a") < key_at("9999-12-31T23:59:59Z", "a")
+}
+
+test "times are compared as instants, however they're spelled" {
+  expect key_at("2027-01-01T02:00:00.000+02:00", "a") == key_at("2027-01-01T00:00:00Z", "a")
+  expect key_at("2027-01-01T01:00:00+02:00", "a") < key_at("2027-01-01T00:00:00Z", "a")
+}
+
+test "a record is put on one line, with nothing lost" {
+  source = "\{\n  "
+    + `"id": "a", "time": "2027-01-01T02:00:00+02:00", "note": "one\ntwo",`
+    + "\n"
+    + `"n": 12345678901234567890.10, "n": null}`
+  expect read_record(source).line
+    == `{"id":"a","time":"2027-01-01T02:00:00+02:00","note":"one\ntwo",`
+      + `"n":12345678901234567890.10,"n":null}`
+}
+
+test "a deeply nested record is put on one line too" {
+  start = `{"id":"a","time":"2027-01-01T00:00:00Z","deep":`
+  record = read_record(start + "[\n".repeat(500) + "]".repeat(500) + "}")
+  expect record.line == start + "[".repeat(500) + "]".repeat(500) + "}"
+}
+
+test "a record's line gives its key back" (id: Text, detail: json.Sample) {
+  source = json.object().put("time", "2027-01-01T00:00:00Z").put("id", id)
+  record = read_record(source.put("detail", detail.tree()).finish())
+  expect record.key.id == id and not record.line.has('\n')
+  expect RecordKey.of_line(record.line) == record.key
+}
+
+test "a record needs a time and an id" {
+  source = each(
+    `{"id":"a"}`,
+    `{"time":"2027-01-01T00:00:00Z"}`,
+    `{"time":"yesterday","id":"a"}`,
+    `{"time":"2027-01-01T00:00:00Z","id":7}`,
+    `null`,
+  )
+  expect read_record(source) fails json.Error { .. }
+  expect RecordKey.of_line(source) is none
+}
