@@ -22,3 +22,10 @@ pub fn sample_line(number: Int) -> Text {
 pub fn sample_records(numbers: [Int]) -> List<Record> {
   numbers.map(number => Record { key: sample_key(number), line: sample_line(number) })
 }
+
+// The body that the service sends for a page.
+pub fn sample_page(numbers: [Int], next_cursor: Text?) -> Text {
+  lines = numbers.map(number => sample_line(number))
+  cursor = if next_cursor is some(text) { json.quote(text) } else { "null" }
+  json.object().raw_list("records", lines).raw("next_cursor", cursor).finish()
+}

@@ -1,0 +1,41 @@
+// The audit service's API, which README.md describes.
+import error
+import json
+import rate_limit
+import web
+import ./record { Record }
+
+pub type PageSize = Int where it >= 1
+pub type Rate = Int where it >= 1  // requests a minute
+
+pub type Service { api: web.Client, page_size: PageSize }
+
+// The last page has no `next_cursor`.
+pub data Page { records: List<Record>, next_cursor: Text? }
+
+// Reading a page changes nothing, so a request that fails is simply made again. Every attempt
+// counts toward the rate, and they're spaced evenly so that a restart can't double a burst.
+pub fn Service.new(api: web.Client, page_size: PageSize, rate: Rate) -> Service {
+  retry = web.Retry { max_attempts: 6, statuses: [429, 500, 502, 503, 504], first_delay: 500ms }
+  max_rate = rate_limit.WindowLimit { n: 1, per: Duration.from_ms(60_000.ceil_div(rate)) }
+  Service { api: web.Client { ..api, timeout: 1m, retry, max_rate }, page_size }
+}
+
+// With no cursor, this fetches the first page.
+pub fn Service.fetch_page(self, cursor: Text?) -> Page {
+  path: Url = "/records?limit={@page_size}"
+  call = web.Request { max_body: json.max_size, decompress: true }
+  response = @api.request(path.add_query_param("cursor", cursor), call)
+  parse_page(response.full_body()) catch e {
+    fail error.other("the service sent a page that can't be read: {e}")
+  }
+}
+
+fn parse_page(body: [u8]) -> Page {
+  page = record.parse_json(body)
+  records = page.at("records").items().map(node => Record.from_json(node))
+
+  // Only a null ends the export. If a missing cursor did, it could end early and look complete.
+  cursor = page.root().get("next_cursor") else fail page.at("next_cursor").error("is required")
+  Page { records, next_cursor: cursor.opt_text(min: 1) }
+}

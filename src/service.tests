@@ -1,0 +1,89 @@
+import client
+import fake_net
+import test_peers { Step, response_steps, with_peers }
+import ./samples { sample_page, sample_records }
+
+with fake_net, Http = client.new_pool(quiet: true)
+
+data Arrival { at_ms: Int, request_line: Text }
+data Exchange { pages: List<Page?>, arrivals: List<Arrival> }
+
+// Fetches a page for each cursor, at 120 requests a minute. The server answers its nth request by
+// the nth script, and any later ones by the last.
+fn exchange(cursors: [Text?], scripts: [List<Step>]) -> Exchange {
+  service = Service.new(web.Client { site: web.site("http://audit:80/v1") }, 3, 120)
+  var arrivals = List<Arrival>()
+  outcome = with_peers(
+    1h,
+    [test_peers.Server { port: 80 }],
+    [],
+    (event, received) => {
+      request = test_peers.read_http_message(edit received) else return []
+      arrivals.push(Arrival { at_ms: event.at_ms, request_line: request.lines()[0] })
+      scripts[min(arrivals.size, scripts.size) - 1]
+    },
+    () => cursors.map(cursor => some(service.fetch_page(cursor)) catch _ { none }),
+  )
+  expect outcome.unfinished_steps.is_empty()
+  Exchange { pages: outcome.result else panic("the requests end within an hour"), arrivals }
+}
+
+fn last_page() -> List<Step> { response_steps(10, 200, sample_page([4], none)) }
+
+test "a cursor goes back to the service as it came" {
+  first = response_steps(10, 200, sample_page([1, 2, 3], "a&b=/"))
+  seen = exchange([none, "a&b=/"], [first, last_page()])
+  expect seen.pages[0] == Page { records: sample_records([1, 2, 3]), next_cursor: "a&b=/" }
+  expect seen.pages[1] == Page { records: sample_records([4]), next_cursor: none }
+  expect seen.arrivals.map(arrival => arrival.request_line)
+    == ["GET /v1/records?limit=3 HTTP/1.1", "GET /v1/records?limit=3&cursor=a%26b%3D%2F HTTP/1.1"]
+}
+
+test "a dropped connection or a passing error is tried again" {
+  half_a_page = test_peers.send(10, "HTTP/1.1 200 OK\r\ncontent-length: 99\r\n\r\n\{\"records\":[")
+  trouble: List<Step> = each(
+    [Step { action: :reset }],
+    [Step { action: :close }],
+    [half_a_page, Step { action: :close }],
+    [half_a_page, Step { after_ms: 10, action: :reset }],
+    [],
+    response_steps(10, 500, ""),
+    response_steps(10, 503, ""),
+  )
+  seen = exchange([none], [trouble, last_page()])
+  expect seen.pages[0]?.records == sample_records([4]) and seen.arrivals.size == 2
+}
+
+test "a service that keeps failing is tried six times, and a refusal once" {
+  (status, attempts) = each((503, 6), (401, 1))
+  seen = exchange([none], [response_steps(10, status, "")])
+  expect seen.pages[0] is none and seen.arrivals.size == attempts
+}
+
+test "requests stay under the rate, retries included" {
+  reset: List<Step> = [Step { action: :reset }]
+  seen = exchange(["a", "b", "c", "d"], [last_page(), reset, last_page(), reset, last_page()])
+  expect seen.arrivals.size == 6
+  for i in 1..6 {
+    expect seen.arrivals[i].at_ms - seen.arrivals[i - 1].at_ms >= 500
+  }
+}
+
+test "a 429 is obeyed for as long as it asks" {
+  refusal = test_peers.send(0, "HTTP/1.1 429 Slow\r\nretry-after: 90\r\ncontent-length: 0\r\n\r\n")
+  seen = exchange([none], [[refusal, Step { action: :close }], last_page()])
+  expect seen.pages[0] is not none and seen.arrivals[1].at_ms - seen.arrivals[0].at_ms >= 90_000
+}
+
+test "a malformed page is refused, and isn't taken for the last" {
+  body = each(
+    `<html>`,
+    `{"records":[]}`,
+    `{"next_cursor":null}`,
+    `{"records":null,"next_cursor":null}`,
+    `{"records":[],"next_cursor":""}`,
+    `{"records":[],"next_cursor":7}`,
+    `{"records":[{"id":"a"}],"next_cursor":null}`,
+  )
+  expect parse_page(body) fails json.Error { .. }
+}
