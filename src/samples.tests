@@ -29,3 +29,8 @@ pub fn sample_page(numbers: [Int], next_cursor: Text?) -> Text {
   cursor = if next_cursor is some(text) { json.quote(text) } else { "null" }
   json.object().raw_list("records", lines).raw("next_cursor", cursor).finish()
 }
+
+// What a file holds once these records have been written to it.
+pub fn sample_file(numbers: [Int]) -> Text {
+  numbers.map(number => sample_line(number) + "\n").join("")
+}
