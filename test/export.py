@@ -1,0 +1,55 @@
+#!/usr/bin/env python3
+# Runs the built program, $PROGRAM, against a service on a real socket at $PORT.
+import http.server
+import json
+import os
+import subprocess
+import threading
+import urllib.parse
+
+numbers = []  # The service's records, in order. Its cursor is a position in this list.
+
+
+def line(number):
+    time = f"2027-01-07T00:00:00.{number // 3:09}Z"
+    return f'{{"time":"{time}","id":"r{number % 3}","actor":"user{number}","action":"sign-in"}}'
+
+
+class Service(http.server.BaseHTTPRequestHandler):
+    def do_GET(self):
+        assert self.headers["Authorization"] == "Bearer placeholder-token"
+        query = dict(urllib.parse.parse_qsl(urllib.parse.urlsplit(self.path).query))
+        start = int(query.get("cursor", 0))
+        end = start + int(query["limit"])
+        cursor = json.dumps(str(end) if end < len(numbers) else None)
+        records = ",\n".join(map(line, numbers[start:end]))
+        body = f'{{"records": [{records}], "next_cursor": {cursor}}}'.encode()
+        self.send_response(200)
+        self.send_header("Content-Length", str(len(body)))
+        self.end_headers()
+        self.wfile.write(body)
+
+    def log_message(self, *_):
+        pass
+
+
+server = http.server.ThreadingHTTPServer(("127.0.0.1", int(os.environ["PORT"])), Service)
+threading.Thread(target=server.serve_forever, daemon=True).start()
+os.environ["AUDIT_URL"] = f"http://127.0.0.1:{server.server_port}"
+os.environ["AUDIT_TOKEN"] = "placeholder-token"
+command = [os.environ["PROGRAM"], "--rate", "60000", "--page-size", "2000", "out"]
+
+
+def run_export():
+    return subprocess.run(command, check=True, stdout=subprocess.PIPE, text=True, timeout=120).stdout
+
+
+def holds(name, expected):
+    with open(f"out/{name}") as file:
+        return file.read() == "".join(line(number) + "\n" for number in expected)
+
+
+evens = range(0, 400_000, 2)
+numbers.extend(evens)
+assert run_export() == "kept 200000, dropped 0\n"
+assert holds("records.ndjson", evens)
