@@ -1,15 +1,21 @@
-// An export's folder, which has the output file and the checkpoint. Saving the checkpoint is what
-// commits a page: whatever was written after it is cut off when the folder is next opened.
+// An export's folder, which has the output file, the late file and the checkpoint. Saving the
+// checkpoint commits a page: whatever was written after it is cut off by the next run.
 import error
 import io
 import json
 import ./checkpoint { Checkpoint, Counts }
 import ./lookup
 import ./merge { merge }
-import ./record { Record }
+import ./record { Record, RecordKey }
 import ./service { Page }
 
-pub type Archive { folder: Path, output: io.Appender, pub readonly checkpoint: Checkpoint }
+pub type Archive {
+  folder: Path,
+  output: io.Appender,
+  late: io.Appender,
+  late_keys: Set<RecordKey>,  // The late file is in order of discovery, so it can't be searched.
+  pub readonly checkpoint: Checkpoint,
+}
 
 fn checkpoint_path(folder: Path) -> Path { "{folder}/checkpoint.json" }
 
@@ -17,21 +23,21 @@ fn checkpoint_path(folder: Path) -> Path { "{folder}/checkpoint.json" }
 // keeps other runs out until the Archive is dropped.
 pub fn Archive.open(folder: Path) -> Archive {
   io.make_private_folders(folder)
-  var output = open_log("{folder}/records.ndjson")
+  var output = open_log("{folder}/records.ndjson"), late = open_log("{folder}/late.ndjson")
   saved = load_checkpoint(folder)
-  if saved is none and output.size > 0 {
+  if saved is none and (output.size > 0 or late.size > 0) {
     fail error.other("{folder} has records but no checkpoint")
   }
 
   checkpoint = saved else Checkpoint.empty()
-  if not is_in_file(checkpoint, output) {
-    fail error.other("{output.file.name} doesn't match the checkpoint")
-  }
+  if not is_in_file(checkpoint, output) { fail mismatch(output) }
+  late_keys = read_keys(late, checkpoint.late_size) else fail mismatch(late)
 
   // This comes before any record is written, so records with no checkpoint are never ours to cut.
   if saved is none { save_checkpoint(folder, checkpoint) }
   output.cut_to(checkpoint.records_size)
-  Archive { folder, output, checkpoint }
+  late.cut_to(checkpoint.late_size)
+  Archive { folder, output, late, late_keys, checkpoint }
 }
 
 fn open_log(path: Path) -> io.Appender {
@@ -45,20 +51,51 @@ fn is_in_file(checkpoint: Checkpoint, output: io.Appender) -> Bool {
     and lookup.last_key(output.file, checkpoint.records_size) == checkpoint.last_key
 }
 
+// Returns the keys in the file's first `size` bytes, or none unless those are whole records.
+fn read_keys(log: io.Appender, size: Size) -> Set<RecordKey>? {
+  var keys = Set<RecordKey>(), reader = log.file.reader(max_bytes: size), end = 0
+  while reader.read_until('\n') is some(line) {
+    _ = keys.add(try RecordKey.of_line(line))
+    end += line.size + 1
+  }
+
+  if end == size and size <= log.size { keys } else { none }
+}
+
+fn mismatch(log: io.Appender) -> error.Error {
+  error.other("{log.file.name} doesn't match the checkpoint")
+}
+
 // If this fails, the folder has to be opened again before another page is added.
 pub fn Archive.add_page(edit self, page: Page) {
   merged = merge(@checkpoint.last_key, page.records)
   append(edit @output, merged.kept)
 
-  counts = Counts { kept: merged.kept.size, dropped: merged.dropped.size }
+  // This comes second, so that a key which the page has twice is found in the output file.
+  unwritten = lookup.missing(@output.file, @output.size, merged.dropped)
+  late = first_sightings(edit @late_keys, unwritten)
+  append(edit @late, late)
+
+  counts = Counts { kept: merged.kept.size, dropped: merged.dropped.size, late: late.size }
   next = Checkpoint {
     last_key: merged.kept.last()?.key else @checkpoint.last_key,
     records_size: @output.size,
+    late_size: @late.size,
     scan: @checkpoint.scan.after_page(page.next_cursor, counts),
   }
 
   save_checkpoint(@folder, next)
   @checkpoint = next
+}
+
+// Returns the records whose keys haven't been seen, and marks those keys as seen.
+fn first_sightings(edit seen: Set<RecordKey>, records: [Record]) -> List<Record> {
+  var fresh = List<Record>()
+  for sighted in records {
+    if seen.add(sighted.key) { fresh.push(sighted) }
+  }
+
+  fresh
 }
 
 // The records are on the disk when this returns.

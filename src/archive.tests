@@ -1,5 +1,4 @@
 import system { FakeDisk }
-import ./record { RecordKey }
 import ./samples { sample_file, sample_key, sample_records }
 
 with Fs, Disk, FileInfo, FileControl = FakeDisk.new()
@@ -17,6 +16,8 @@ fn add_pages(pages: [Page]) -> Checkpoint {
 
 fn output_text() -> Text { io.read_text("out/records.ndjson") }
 
+fn late_text() -> Text { io.read_text("out/late.ndjson") }
+
 test "a later run carries on from the checkpoint" {
   _ = add_pages([page_of([1, 2, 3], "a")])
   expect add_pages([]).scan.next_cursor == "a"
@@ -24,18 +25,52 @@ test "a later run carries on from the checkpoint" {
   checkpoint = add_pages([page_of([2, 3], "b"), page_of([], "c"), page_of([3, 4], none)])
   expect output_text() == sample_file([1, 2, 3, 4])
   expect checkpoint.last_key == sample_key(4)
-  expect checkpoint.scan.counts.summary() == "kept 4, dropped 3"
+  expect checkpoint.scan.counts.summary() == "kept 4, dropped 3, late 0"
 }
 
 test "the counts start again with each scan" {
   checkpoint = add_pages([page_of([1, 2], none), page_of([1, 2, 3], none)])
-  expect checkpoint.scan.counts.summary() == "kept 1, dropped 2"
+  expect checkpoint.scan.counts.summary() == "kept 1, dropped 2, late 0"
+}
+
+test "an earlier key that isn't in the file is late, but only once" {
+  checkpoint = add_pages([page_of([2, 4, 6], "a"), page_of([3, 3, 4, 5, 7, 7], "b")])
+  expect checkpoint.scan.counts == Counts { kept: 4, dropped: 5, late: 2 }
+
+  expect add_pages([page_of([1, 2, 3], none)]).scan.counts
+    == Counts { kept: 4, dropped: 8, late: 3 }
+  expect output_text() == sample_file([2, 4, 6, 7]) and late_text() == sample_file([3, 5, 1])
+}
+
+type Number = Int where 0 <= it < 16
+data Delivery { numbers: List<Number>, restarts_first: Bool }
+
+test "any pages, with any restarts, match a simple model" (deliveries: List<Delivery>) {
+  var runs: List<List<Page>> = [[]], kept = List<Int>(), late = List<Int>(), total = 0
+  for delivery in deliveries {
+    numbers = delivery.numbers.map(number => Int(number))
+    if delivery.restarts_first { runs.push([]) }
+    runs[runs.size - 1].push(page_of(numbers, "more"))
+
+    total += numbers.size
+    for number in numbers.sorted() {
+      if kept.has(number) or late.has(number) { continue }
+      if kept.all(other => other < number) { kept.push(number) } else { late.push(number) }
+    }
+  }
+
+  for pages in runs { _ = add_pages(pages) }
+  expect output_text() == sample_file(kept) and late_text() == sample_file(late)
+  expect add_pages([]).scan.counts
+    == Counts { kept: kept.size, dropped: total - kept.size, late: late.size }
 }
 
 test "what a crash left after the checkpoint is cut off" {
   _ = add_pages([page_of([1], "a")])
   io.open_to_write("out/records.ndjson").add(sample_file([2, 3]) + `{"time":"20`)
-  _ = add_pages([page_of([2], none)])
+  io.open_to_write("out/late.ndjson").add(sample_file([0]) + `{"ti`)
+  _ = add_pages([page_of([0, 2], none)])
+  expect late_text() == sample_file([0])
   expect output_text() == sample_file([1, 2])
 }
 
@@ -58,6 +93,15 @@ test "an output file that doesn't match the checkpoint is refused, and left alon
   io.save("out/records.ndjson", contents)
   expect add_pages([]) fails error.Error(e) and "{e}".contains("doesn't match the checkpoint")
   expect output_text() == contents
+}
+
+test "a late file that doesn't match the checkpoint is refused, and left alone" {
+  _ = add_pages([page_of([3], "a"), page_of([1, 2], "b")])
+  whole = late_text()
+  contents = each("", sample_file([1]), Text(whole.trim_end()), "x" + whole, " " + whole)
+  io.save("out/late.ndjson", contents)
+  expect add_pages([]) fails error.Error(e) and "{e}".contains(`late.ndjson" doesn't match`)
+  expect late_text() == contents
 }
 
 test "records aren't cut because the checkpoint is missing or damaged" {

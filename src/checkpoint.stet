@@ -3,23 +3,24 @@ import json { Json }
 import ./record { RecordKey }
 
 // The last line of the output file's first `records_size` bytes has the key `last_key`. Any bytes
-// after those were left by a page that was never finished.
-pub data Checkpoint { last_key: RecordKey?, records_size: Size, scan: Scan }
+// after those, or after the late file's first `late_size`, were left by a page that never finished.
+pub data Checkpoint { last_key: RecordKey?, records_size: Size, late_size: Size, scan: Scan }
 
 // One pass through the service's pages, which may take several runs. `next_cursor` is none before
 // the first page and after the last.
 pub data Scan { next_cursor: Text?, counts: Counts }
 
-pub data Counts { kept: Size, dropped: Size }
+// The late records are among the dropped ones.
+pub data Counts { kept: Size, dropped: Size, late: Size }
 
 pub Checkpoint is Json { is_saved = true }
 
 pub fn Checkpoint.empty() -> Checkpoint {
-  Checkpoint { last_key: none, records_size: 0, scan: Scan.new() }
+  Checkpoint { last_key: none, records_size: 0, late_size: 0, scan: Scan.new() }
 }
 
 pub fn Scan.new() -> Scan {
-  Scan { next_cursor: none, counts: Counts { kept: 0, dropped: 0 } }
+  Scan { next_cursor: none, counts: Counts { kept: 0, dropped: 0, late: 0 } }
 }
 
 pub fn Scan.after_page(self, next_cursor: Text?, page: Counts) -> Scan {
@@ -29,7 +30,7 @@ pub fn Scan.after_page(self, next_cursor: Text?, page: Counts) -> Scan {
 }
 
 fn Counts.plus(self, more: Counts) -> Counts {
-  Counts { kept: @kept + more.kept, dropped: @dropped + more.dropped }
+  Counts { kept: @kept + more.kept, dropped: @dropped + more.dropped, late: @late + more.late }
 }
 
-pub fn Counts.summary(self) -> Text { "kept {@kept}, dropped {@dropped}" }
+pub fn Counts.summary(self) -> Text { "kept {@kept}, dropped {@dropped}, late {@late}" }

@@ -45,11 +45,13 @@ fn run_export() -> CommandResult { run_command("--page-size 3 out") }
 
 fn output_text() -> Text? { read_file("out/records.ndjson") }
 
+fn late_text() -> Text? { read_file("out/late.ndjson") }
+
 // ## Exporting
 
 test "every record is written, in order" {
   with_service([1, 2, 3, 4, 5, 6, 7], () => {
-    expect run_export() == CommandResult { stdout: "kept 7, dropped 0\n" }
+    expect run_export() == CommandResult { stdout: "kept 7, dropped 0, late 0\n" }
     expect output_text() == sample_file([1, 2, 3, 4, 5, 6, 7])
     expect Peers.positions == [0, 3, 6]
   })
@@ -57,7 +59,7 @@ test "every record is written, in order" {
 
 test "a service with no records gives an empty file" {
   with_service([], () => {
-    expect run_export() == CommandResult { stdout: "kept 0, dropped 0\n" }
+    expect run_export() == CommandResult { stdout: "kept 0, dropped 0, late 0\n" }
     expect output_text() == ""
   })
 }
@@ -65,8 +67,20 @@ test "a service with no records gives an empty file" {
 test "records that arrive ahead of the export are kept, and repeats are dropped" {
   with_service([10, 20, 30, 40, 50], () => {
     Peers.arrivals = [[5, 35, 60]]
-    expect run_export().stdout == "kept 7, dropped 1\n"
+    expect run_export().stdout == "kept 7, dropped 1, late 0\n"
     expect output_text() == sample_file([10, 20, 30, 35, 40, 50, 60])
+  })
+}
+
+test "a record that turns up behind the checkpoint goes to the late file" {
+  with_service([10, 20, 30, 40], () => {
+    Peers.arrivals = [[5, 25]]
+    expect run_export().stdout == "kept 4, dropped 2, late 1\n"
+    expect output_text() == sample_file([10, 20, 30, 40]) and late_text() == sample_file([25])
+
+    // No page had 5 in it, so it takes a rescan to find that.
+    expect run_export().stdout == "kept 0, dropped 6, late 1\n"
+    expect output_text() == sample_file([10, 20, 30, 40]) and late_text() == sample_file([25, 5])
   })
 }
 
@@ -74,7 +88,7 @@ test "running a finished export again adds the new records" {
   with_service([1, 2, 3, 4], () => {
     _ = run_export()
     Peers.numbers.push(5)
-    expect run_export() == CommandResult { stdout: "kept 1, dropped 4\n" }
+    expect run_export() == CommandResult { stdout: "kept 1, dropped 4, late 0\n" }
     expect output_text() == sample_file([1, 2, 3, 4, 5])
   })
 }
@@ -99,11 +113,27 @@ test "whatever interrupts an export, resuming it gives the same file" {
   })
 }
 
+test "whatever interrupts an export of shifting pages, each record ends up in one file, once" {
+  with_service([10, 20, 30, 40, 50], () => {
+    Peers.arrivals = [[5, 25, 60]]
+    _ = simulate(() => run_export())
+    expect_checkpoint_is_in_file()
+
+    for _ in 0..2 { expect run_export().exit_code == 0 }  // a resumption, and then a rescan
+    scenarios.power_loss()
+
+    // If the first page was lost, the arrivals were in time to be kept.
+    files = (output_text(), late_text())
+    expect files == (sample_file([10, 20, 30, 40, 50, 60]), sample_file([25, 5]))
+      or files == (sample_file([5, 10, 20, 25, 30, 40, 50, 60]), "")
+  })
+}
+
 test "of two exports to one folder at once, one is refused" {
   with_service([1, 2, 3, 4], () => {
     set_peer("audit", :slow(20s))  // So the first is still going when the second starts.
     runs = simulate(only: [], () => tasks.map_index(2, _ => run_export()))
-    expect runs.count(run => run == CommandResult { stdout: "kept 4, dropped 0\n" }) == 1
+    expect runs.count(run => run == CommandResult { stdout: "kept 4, dropped 0, late 0\n" }) == 1
     expect runs.count(run => run.exit_code == 1 and run.stderr.contains("another export")) == 1
     expect output_text() == sample_file([1, 2, 3, 4])
   })

@@ -51,5 +51,11 @@ def holds(name, expected):
 
 evens = range(0, 400_000, 2)
 numbers.extend(evens)
-assert run_export() == "kept 200000, dropped 0\n"
+assert run_export() == "kept 200000, dropped 0, late 0\n"
 assert holds("records.ndjson", evens)
+
+# A rescan has to look up every record, and half of them are late.
+numbers[:] = range(400_000)
+assert run_export() == "kept 1, dropped 399999, late 199999\n"
+assert holds("records.ndjson", [*evens, 399_999])
+assert holds("late.ndjson", range(1, 399_999, 2))
