@@ -66,6 +66,9 @@ fn mismatch(log: io.Appender) -> error.Error {
   error.other("{log.file.name} doesn't match the checkpoint")
 }
 
+// How many records the late file has, from this scan and earlier ones.
+pub fn Archive.late_total(self) -> Size { @late_keys.size }
+
 // If this fails, the folder has to be opened again before another page is added.
 pub fn Archive.add_page(edit self, page: Page) {
   merged = merge(@checkpoint.last_key, page.records)
@@ -81,7 +84,7 @@ pub fn Archive.add_page(edit self, page: Page) {
     last_key: merged.kept.last()?.key else @checkpoint.last_key,
     records_size: @output.size,
     late_size: @late.size,
-    scan: @checkpoint.scan.after_page(page.next_cursor, counts),
+    scan: @checkpoint.scan.after_page(page, counts),
   }
 
   save_checkpoint(@folder, next)

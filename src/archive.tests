@@ -28,6 +28,16 @@ test "a later run carries on from the checkpoint" {
   expect checkpoint.scan.counts.summary() == "kept 4, dropped 3, late 0"
 }
 
+test "a shift is remembered until its scan is over, even across runs" {
+  expect not add_pages([page_of([1, 2], "a"), page_of([], "b")]).scan.has_shifted
+  expect add_pages([page_of([2, 3], "c")]).scan.has_shifted
+  expect add_pages([page_of([4], none)]).scan.has_shifted
+
+  // A rescan's repeats aren't a shift, unless its own pages overlap.
+  expect not add_pages([page_of([1, 2], "a"), page_of([3], "b")]).scan.has_shifted
+  expect add_pages([page_of([3, 4], none)]).scan.has_shifted
+}
+
 test "the counts start again with each scan" {
   checkpoint = add_pages([page_of([1, 2], none), page_of([1, 2, 3], none)])
   expect checkpoint.scan.counts.summary() == "kept 1, dropped 2, late 0"

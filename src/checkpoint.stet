@@ -1,14 +1,19 @@
 // All that an export needs in order to carry on after its latest page.
 import json { Json }
 import ./record { RecordKey }
+import ./service { Page }
 
 // The last line of the output file's first `records_size` bytes has the key `last_key`. Any bytes
 // after those, or after the late file's first `late_size`, were left by a page that never finished.
 pub data Checkpoint { last_key: RecordKey?, records_size: Size, late_size: Size, scan: Scan }
 
-// One pass through the service's pages, which may take several runs. `next_cursor` is none before
-// the first page and after the last.
-pub data Scan { next_cursor: Text?, counts: Counts }
+// One pass through the service's pages, which may take several runs.
+pub data Scan {
+  next_cursor: Text?,        // none before the first page and after the last
+  furthest_key: RecordKey?,  // the highest that its pages have had
+  has_shifted: Bool,         // whether a page went back over an earlier one
+  counts: Counts,
+}
 
 // The late records are among the dropped ones.
 pub data Counts { kept: Size, dropped: Size, late: Size }
@@ -20,13 +25,28 @@ pub fn Checkpoint.empty() -> Checkpoint {
 }
 
 pub fn Scan.new() -> Scan {
-  Scan { next_cursor: none, counts: Counts { kept: 0, dropped: 0, late: 0 } }
+  counts = Counts { kept: 0, dropped: 0, late: 0 }
+  Scan { next_cursor: none, furthest_key: none, has_shifted: false, counts }
 }
 
-pub fn Scan.after_page(self, next_cursor: Text?, page: Counts) -> Scan {
+pub fn Scan.after_page(self, page: Page, counts: Counts) -> Scan {
   // The page that follows a scan's last begins a new one.
   so_far = if @next_cursor is none { Scan.new() } else { self }
-  Scan { next_cursor, counts: so_far.counts.plus(page) }
+  var keys = page.records.map(sent => sent.key)
+  if so_far.furthest_key is some(key) { keys.push(key) }
+
+  Scan {
+    next_cursor: page.next_cursor,
+    furthest_key: keys.max(),
+    has_shifted: so_far.has_shifted or so_far.is_overlapped_by(page),
+    counts: so_far.counts.plus(counts),
+  }
+}
+
+// An insertion behind the reader pushes records that it has passed into the next page. That's
+// often the only sign of the skip, since the new record itself may be many pages back.
+fn Scan.is_overlapped_by(self, page: Page) -> Bool {
+  @furthest_key is some(furthest) and page.records.any(sent => sent.key <= furthest)
 }
 
 fn Counts.plus(self, more: Counts) -> Counts {

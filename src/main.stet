@@ -5,7 +5,6 @@ import cli
 import io
 import web
 import ./archive { Archive }
-import ./checkpoint { Scan }
 import ./export
 import ./service { PageSize, Rate, Service }
 
@@ -19,10 +18,28 @@ data Options {
 
 Options is cli.Cli { folder as "FOLDER" }
 
-fn export_to(folder: Path, service: Service) -> Scan {
+fn export_to(folder: Path, service: Service) -> Archive {
   var archive = Archive.open(folder)
   export.finish_scan(service, edit archive)
-  archive.checkpoint.scan
+  archive
+}
+
+// Prints the counts, after any reason that the output file doesn't have every record.
+fn report(archive: Archive) {
+  if archive.late_total() > 0 {
+    io.print_error(
+      "audit-export: late.ndjson has {archive.late_total().with_noun("record", "records")}"
+    )
+  }
+
+  scan = archive.checkpoint.scan
+  if scan.has_shifted {
+    io.print_error(
+      "audit-export: pages shifted, so records may have been skipped; run again to rescan"
+    )
+  }
+
+  Console.print(scan.counts.summary())
 }
 
 fn main() -> u8 {
@@ -32,10 +49,10 @@ fn main() -> u8 {
   }
 
   service = Service.new(api, options.page_size, options.rate)
-  scan = export_to(options.folder.path(), service) catch e {
+  archive = export_to(options.folder.path(), service) catch e {
     return io.report(1, "audit-export: {e}")
   }
 
-  Console.print(scan.counts.summary())
+  report(archive)
   0
 }

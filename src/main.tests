@@ -6,7 +6,8 @@ import server/scenarios {
   set_peer, set_peer_behavior,
 }
 import ./record { RecordKey }
-import ./samples { sample_file, sample_page }
+import ./samples { sample_file, sample_line, sample_page }
+import ./checkpoint
 
 // ## The fake service
 
@@ -14,6 +15,7 @@ import ./samples { sample_file, sample_page }
 shared type FakeAudit {
   numbers: List<Int> = [],
   arrivals: List<List<Int>> = [],  // what's inserted after each of the next requests
+  last_seen: List<Int> = [],       // what it had when it sent its latest page
   positions: List<Int> = [],       // where each page that it sent began
 }
 
@@ -27,6 +29,7 @@ FakeAudit is Peers {
     end = min(start + limit, @numbers.size)
     body = sample_page(@numbers[start..end], if end < @numbers.size { "{end}" } else { none })
     @positions.push(start)
+    @last_seen = @numbers
     if not @arrivals.is_empty() { @numbers = (@numbers + @arrivals.remove(0)).sorted() }
     FakeResponse { body }
   }
@@ -46,6 +49,9 @@ fn run_export() -> CommandResult { run_command("--page-size 3 out") }
 fn output_text() -> Text? { read_file("out/records.ndjson") }
 
 fn late_text() -> Text? { read_file("out/late.ndjson") }
+
+const shift_warning =
+  "audit-export: pages shifted, so records may have been skipped; run again to rescan\n"
 
 // ## Exporting
 
@@ -67,7 +73,8 @@ test "a service with no records gives an empty file" {
 test "records that arrive ahead of the export are kept, and repeats are dropped" {
   with_service([10, 20, 30, 40, 50], () => {
     Peers.arrivals = [[5, 35, 60]]
-    expect run_export().stdout == "kept 7, dropped 1, late 0\n"
+    expect run_export()
+      == CommandResult { stdout: "kept 7, dropped 1, late 0\n", stderr: shift_warning }
     expect output_text() == sample_file([10, 20, 30, 35, 40, 50, 60])
   })
 }
@@ -75,11 +82,19 @@ test "records that arrive ahead of the export are kept, and repeats are dropped"
 test "a record that turns up behind the checkpoint goes to the late file" {
   with_service([10, 20, 30, 40], () => {
     Peers.arrivals = [[5, 25]]
-    expect run_export().stdout == "kept 4, dropped 2, late 1\n"
+    expect run_export() == CommandResult {
+      stdout: "kept 4, dropped 2, late 1\n",
+      stderr: "audit-export: late.ndjson has 1 record\n" + shift_warning,
+    }
+
     expect output_text() == sample_file([10, 20, 30, 40]) and late_text() == sample_file([25])
 
     // No page had 5 in it, so it takes a rescan to find that.
-    expect run_export().stdout == "kept 0, dropped 6, late 1\n"
+    expect run_export() == CommandResult {
+      stdout: "kept 0, dropped 6, late 1\n",
+      stderr: "audit-export: late.ndjson has 2 records\n",
+    }
+
     expect output_text() == sample_file([10, 20, 30, 40]) and late_text() == sample_file([25, 5])
   })
 }
@@ -90,6 +105,28 @@ test "running a finished export again adds the new records" {
     Peers.numbers.push(5)
     expect run_export() == CommandResult { stdout: "kept 1, dropped 4, late 0\n" }
     expect output_text() == sample_file([1, 2, 3, 4, 5])
+  })
+}
+
+type Number = Int where 0 <= it < 30
+type Batches = List<List<Number>> where it.size <= 6
+
+test "a skip is always reported, and a rescan finds it" (batches: Batches) {
+  var taken = Set.of([4, 8, 12, 16, 20, 24, 28])
+  with_service(taken.keys(), () => {
+    for batch in batches {
+      Peers.arrivals.push(batch.map(number => Int(number)).filter(number => taken.add(number)))
+    }
+
+    run = run_export()
+    written = (output_text() else "") + (late_text() else "")
+    is_complete = Peers.last_seen.all(number => written.contains(sample_line(number)))
+    expect run.exit_code == 0 and is_complete == not run.stderr.contains(shift_warning)
+
+    Peers.arrivals = []
+    expect not run_export().stderr.contains(shift_warning)
+    both_files = (output_text() else "") + (late_text() else "")
+    expect both_files.lines().sorted() == sample_file(Peers.numbers).lines().sorted()
   })
 }
 
