@@ -3,7 +3,7 @@
 import error
 import io
 import json
-import ./checkpoint { Checkpoint, Counts }
+import ./checkpoint { Checkpoint, Counts, Scan }
 import ./lookup
 import ./merge { merge }
 import ./record { Record, RecordKey }
@@ -68,6 +68,9 @@ fn mismatch(log: io.Appender) -> error.Error {
 
 // How many records the late file has, from this scan and earlier ones.
 pub fn Archive.late_total(self) -> Size { @late_keys.size }
+
+// Makes the next page the first of a new scan. The last key stays, so nothing is written twice.
+pub fn Archive.abandon_scan(edit self) { @checkpoint.scan = Scan.new() }
 
 // If this fails, the folder has to be opened again before another page is added.
 pub fn Archive.add_page(edit self, page: Page) {

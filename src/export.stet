@@ -1,9 +1,19 @@
 // Follows the service's cursors from the checkpoint to the last page.
 import error
+import io
 import ./archive { Archive }
-import ./service { Service }
+import ./service { CursorExpired, Service }
 
 pub fn finish_scan(service: Service, edit archive: Archive) {
+  // A run only starts over once, or cursors that always expire would keep it going forever.
+  follow_cursors(service, edit archive) catch CursorExpired(_) {
+    io.print_error("audit-export: the cursor has expired, so the scan starts again")
+    archive.abandon_scan()
+    follow_cursors(service, edit archive)
+  }
+}
+
+fn follow_cursors(service: Service, edit archive: Archive) {
   var followed = Set<Text>()
   loop {
     cursor = archive.checkpoint.scan.next_cursor

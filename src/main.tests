@@ -14,9 +14,10 @@ import ./checkpoint
 // Its cursor is a position in `numbers`, so an insertion shifts the pages after it.
 shared type FakeAudit {
   numbers: List<Int> = [],
-  arrivals: List<List<Int>> = [],  // what's inserted after each of the next requests
-  last_seen: List<Int> = [],       // what it had when it sent its latest page
-  positions: List<Int> = [],       // where each page that it sent began
+  arrivals: List<List<Int>> = [],   // what's inserted after each of the next requests
+  last_seen: List<Int> = [],        // what it had when it sent its latest page
+  refusals: List<(Int, Int)> = [],  // a position and a status, for each of the next refusals
+  positions: List<Int> = [],        // where each page that it sent began
 }
 
 FakeAudit is Peers {
@@ -25,6 +26,9 @@ FakeAudit is Peers {
     expect request.header("authorization") == "Bearer placeholder-token"
     limit = request.query.get("limit")?.to_int() else return FakeResponse { status: 400 }
     start = (request.query.get("cursor") else "0").to_int() else return FakeResponse { status: 400 }
+    if @refusals.first() is some((position, _)) and position == start {
+      return FakeResponse { status: @refusals.remove(0).1 }
+    }
 
     end = min(start + limit, @numbers.size)
     body = sample_page(@numbers[start..end], if end < @numbers.size { "{end}" } else { none })
@@ -163,6 +167,37 @@ test "whatever interrupts an export of shifting pages, each record ends up in on
     files = (output_text(), late_text())
     expect files == (sample_file([10, 20, 30, 40, 50, 60]), sample_file([25, 5]))
       or files == (sample_file([5, 10, 20, 25, 30, 40, 50, 60]), "")
+  })
+}
+
+test "a resumed export asks for no page twice, and counts the whole scan" {
+  with_service([1, 2, 3, 4, 5, 6, 7], () => {
+    Peers.refusals = [(6, 403)]
+    expect run_export().exit_code == 1
+    expect run_export() == CommandResult { stdout: "kept 7, dropped 0, late 0\n" }
+    expect Peers.positions == [0, 3, 6]
+  })
+}
+
+test "if the saved cursor has expired, the last key is enough to resume" {
+  with_service([1, 2, 3, 4, 5, 6, 7], () => {
+    Peers.refusals = [(6, 403), (6, 410)]
+    expect run_export().exit_code == 1
+    expect run_export() == CommandResult {
+      stdout: "kept 1, dropped 6, late 0\n",
+      stderr: "audit-export: the cursor has expired, so the scan starts again\n",
+    }
+
+    expect output_text() == sample_file([1, 2, 3, 4, 5, 6, 7])
+  })
+}
+
+test "a run gives up when a second cursor expires" {
+  with_service([1, 2, 3, 4], () => {
+    Peers.refusals = [(3, 410), (3, 410)]
+    run = run_export()
+    expect run.exit_code == 1 and run.stderr.ends_with("the cursor has expired\n")
+    expect Peers.positions == [0, 0]
   })
 }
 

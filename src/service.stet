@@ -13,6 +13,12 @@ pub type Service { api: web.Client, page_size: PageSize }
 // The last page has no `next_cursor`.
 pub data Page { records: List<Record>, next_cursor: Text? }
 
+pub data CursorExpired {}
+
+pub CursorExpired is Shown {
+  fn text(self) -> LogLine { "the service says that the cursor has expired" }
+}
+
 // Reading a page changes nothing, so a request that fails is simply made again. Every attempt
 // counts toward the rate, and they're spaced evenly so that a restart can't double a burst.
 pub fn Service.new(api: web.Client, page_size: PageSize, rate: Rate) -> Service {
@@ -25,7 +31,11 @@ pub fn Service.new(api: web.Client, page_size: PageSize, rate: Rate) -> Service 
 pub fn Service.fetch_page(self, cursor: Text?) -> Page {
   path: Url = "/records?limit={@page_size}"
   call = web.Request { max_body: json.max_size, decompress: true }
-  response = @api.request(path.add_query_param("cursor", cursor), call)
+  response = @api.request(path.add_query_param("cursor", cursor), call) catch e {
+    if cursor is not none and e.code == "410" { fail CursorExpired {} }
+    fail error.other("can't fetch a page: {e}")
+  }
+
   parse_page(response.full_body()) catch e {
     fail error.other("the service sent a page that can't be read: {e}")
   }
