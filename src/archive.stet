@@ -21,7 +21,7 @@ fn checkpoint_path(folder: Path) -> Path { "{folder}/checkpoint.json" }
 
 // Starts an export in the folder, or takes up the one that's there. The lock on the output file
 // keeps other runs out until the Archive is dropped.
-pub fn Archive.open(folder: Path) -> Archive {
+pub fn Archive.open(folder: Path, source: Str) -> Archive {
   io.make_private_folders(folder)
   var output = open_log("{folder}/records.ndjson"), late = open_log("{folder}/late.ndjson")
   saved = load_checkpoint(folder)
@@ -29,9 +29,17 @@ pub fn Archive.open(folder: Path) -> Archive {
     fail error.other("{folder} has records but no checkpoint")
   }
 
-  checkpoint = saved else Checkpoint.empty()
+  var checkpoint = copy saved else Checkpoint.empty(source)
   if not is_in_file(checkpoint, output) { fail mismatch(output) }
   late_keys = read_keys(late, checkpoint.late_size) else fail mismatch(late)
+
+  if checkpoint.source != source {
+    if checkpoint.last_key is not none {
+      fail error.other("{folder} holds another service's records")
+    }
+
+    checkpoint = Checkpoint.empty(source)  // The first try may have had a mistyped address.
+  }
 
   // This comes before any record is written, so records with no checkpoint are never ours to cut.
   if saved is none { save_checkpoint(folder, checkpoint) }
@@ -84,6 +92,7 @@ pub fn Archive.add_page(edit self, page: Page) {
 
   counts = Counts { kept: merged.kept.size, dropped: merged.dropped.size, late: late.size }
   next = Checkpoint {
+    source: @checkpoint.source,
     last_key: merged.kept.last()?.key else @checkpoint.last_key,
     records_size: @output.size,
     late_size: @late.size,

@@ -3,13 +3,15 @@ import ./samples { sample_file, sample_key, sample_records }
 
 with Fs, Disk, FileInfo, FileControl = FakeDisk.new()
 
+const source = "fingerprint"
+
 fn page_of(numbers: [Int], next_cursor: Text?) -> Page {
   Page { records: sample_records(numbers), next_cursor }
 }
 
 // Opens the folder, adds the pages and closes it, as one run does.
 fn add_pages(pages: [Page]) -> Checkpoint {
-  var archive = Archive.open("out")
+  var archive = Archive.open("out", source)
   for page in pages { archive.add_page(page) }
   archive.checkpoint
 }
@@ -86,7 +88,10 @@ test "what a crash left after the checkpoint is cut off" {
 
 test "after a power cut at any point, the checkpoint's key is in the file" {
   Disk.power_loss_after = each(0..30)
-  _ = add_pages([page_of([1, 2], "a"), page_of([2, 3, 4], none)]) catch _ { Checkpoint.empty() }
+  _ = add_pages([page_of([1, 2], "a"), page_of([2, 3, 4], none)]) catch _ {
+    Checkpoint.empty(source)
+  }
+
   Disk.restart(each(0..10))
 
   if load_checkpoint("out")?.last_key is some(key) {
@@ -124,6 +129,6 @@ test "records aren't cut because the checkpoint is missing or damaged" {
 }
 
 test "only one run has the folder at a time" {
-  _first = Archive.open("out")
+  _first = Archive.open("out", source)
   expect add_pages([]) fails error.Error(e) and "{e}".contains("another export is using")
 }

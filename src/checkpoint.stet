@@ -5,7 +5,13 @@ import ./service { Page }
 
 // The last line of the output file's first `records_size` bytes has the key `last_key`. Any bytes
 // after those, or after the late file's first `late_size`, were left by a page that never finished.
-pub data Checkpoint { last_key: RecordKey?, records_size: Size, late_size: Size, scan: Scan }
+pub data Checkpoint {
+  source: Text,  // the service's fingerprint
+  last_key: RecordKey?,
+  records_size: Size,
+  late_size: Size,
+  scan: Scan,
+}
 
 // One pass through the service's pages, which may take several runs.
 pub data Scan {
@@ -20,8 +26,8 @@ pub data Counts { kept: Size, dropped: Size, late: Size }
 
 pub Checkpoint is Json { is_saved = true }
 
-pub fn Checkpoint.empty() -> Checkpoint {
-  Checkpoint { last_key: none, records_size: 0, late_size: 0, scan: Scan.new() }
+pub fn Checkpoint.empty(source: Str) -> Checkpoint {
+  Checkpoint { source, last_key: none, records_size: 0, late_size: 0, scan: Scan.new() }
 }
 
 pub fn Scan.new() -> Scan {

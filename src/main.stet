@@ -2,7 +2,9 @@
 //
 // AUDIT_URL says where the service is, and AUDIT_TOKEN is the token for it.
 import cli
+import error
 import io
+import settings
 import web
 import ./archive { Archive }
 import ./export
@@ -18,8 +20,13 @@ data Options {
 
 Options is cli.Cli { folder as "FOLDER" }
 
+fn configured_service(options: Options) -> Service {
+  url = settings.url("AUDIT_URL") else fail error.other("AUDIT_URL isn't set")
+  Service.new(url, web.bearer_from_env("AUDIT_TOKEN", url), options.page_size, options.rate)
+}
+
 fn export_to(folder: Path, service: Service) -> Archive {
-  var archive = Archive.open(folder)
+  var archive = Archive.open(folder, service.fingerprint)
   export.finish_scan(service, edit archive)
   archive
 }
@@ -44,11 +51,7 @@ fn report(archive: Archive) {
 
 fn main() -> u8 {
   options = cli.read<Options>("audit-export") catch e { return cli.report(e) }
-  api = web.from_env(url: "AUDIT_URL", bearer: "AUDIT_TOKEN") catch e {
-    return io.report(2, "audit-export: {e}")
-  }
-
-  service = Service.new(api, options.page_size, options.rate)
+  service = configured_service(options) catch e { return io.report(2, "audit-export: {e}") }
   archive = export_to(options.folder.path(), service) catch e {
     return io.report(1, "audit-export: {e}")
   }

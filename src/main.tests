@@ -226,6 +226,19 @@ test "a refusal, a malformed page or a circle of cursors ends the run with 1" {
   })
 }
 
+test "a folder with records in it isn't used for another service" {
+  with_service([1, 2], () => {
+    elsewhere = "AUDIT_URL={peer_address("elsewhere")} out"
+    set_peer("elsewhere", :status(404))
+    expect run_command(elsewhere).stderr.contains("404")
+    expect run_export().exit_code == 0
+
+    run = run_command(elsewhere)
+    expect run.exit_code == 1 and run.stderr.contains("another service's records")
+    expect run_command("AUDIT_URL={peer_address("audit")}/ out").exit_code == 0
+  })
+}
+
 test "a wrong option or setting ends the run with 2" {
   with_service([], () => {
     for arguments in [

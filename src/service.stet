@@ -1,14 +1,17 @@
 // The audit service's API, which README.md describes.
+import codec
 import error
 import json
 import rate_limit
+import sha256
 import web
 import ./record { Record }
 
 pub type PageSize = Int where it >= 1
 pub type Rate = Int where it >= 1  // requests a minute
 
-pub type Service { api: web.Client, page_size: PageSize }
+// `fingerprint` tells services apart. It's a hash of the URL, since that may have a secret in it.
+pub type Service { pub readonly fingerprint: Text, api: web.Client, page_size: PageSize }
 
 // The last page has no `next_cursor`.
 pub data Page { records: List<Record>, next_cursor: Text? }
@@ -21,10 +24,11 @@ pub CursorExpired is Shown {
 
 // Reading a page changes nothing, so a request that fails is simply made again. Every attempt
 // counts toward the rate, and they're spaced evenly so that a restart can't double a burst.
-pub fn Service.new(api: web.Client, page_size: PageSize, rate: Rate) -> Service {
+pub fn Service.new(url: Url, auth: web.Auth?, page_size: PageSize, rate: Rate) -> Service {
   retry = web.Retry { max_attempts: 6, statuses: [429, 500, 502, 503, 504], first_delay: 500ms }
   max_rate = rate_limit.WindowLimit { n: 1, per: Duration.from_ms(60_000.ceil_div(rate)) }
-  Service { api: web.Client { ..api, timeout: 1m, retry, max_rate }, page_size }
+  api = web.Client { site: web.site(url), auth, timeout: 1m, retry, max_rate }
+  Service { fingerprint: codec.hex(sha256.sha256(Str(url).trim_suffix("/"))), api, page_size }
 }
 
 // With no cursor, this fetches the first page.

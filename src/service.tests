@@ -11,7 +11,7 @@ data Exchange { pages: List<Page?>, arrivals: List<Arrival> }
 // Fetches a page for each cursor, at 120 requests a minute. The server answers its nth request by
 // the nth script, and any later ones by the last.
 fn exchange(cursors: [Text?], scripts: [List<Step>]) -> Exchange {
-  service = Service.new(web.Client { site: web.site("http://audit:80/v1") }, 3, 120)
+  service = Service.new("http://audit:80/v1", none, 3, 120)
   var arrivals = List<Arrival>()
   outcome = with_peers(
     1h,
