@@ -82,6 +82,23 @@ pub fn Archive.abandon_scan(edit self) { @checkpoint.scan = Scan.new() }
 
 // If this fails, the folder has to be opened again before another page is added.
 pub fn Archive.add_page(edit self, page: Page) {
+  // The checkpoint only moves to a key whose record has been written to the output file and synced.
+  claim before save_checkpoint(_, next) {
+    next.last_key == old @checkpoint.last_key or any append(log, records) returned _ {
+      log.file.name == old @output.file.name
+        and next.records_size == log.size
+        and records.last() is some(newest)
+        and next.last_key == newest.key
+    }
+  }
+
+  // It never moves back, and a page that has been added has had its checkpoint saved.
+  claim if old @checkpoint.last_key is some(was) {
+    @checkpoint.last_key is some(now) and was <= now
+  }
+
+  claim if succeeds { save_checkpoint(checkpoint: @checkpoint) returned _ }
+
   merged = merge(@checkpoint.last_key, page.records)
   append(edit @output, merged.kept)
 
@@ -113,8 +130,12 @@ fn first_sightings(edit seen: Set<RecordKey>, records: [Record]) -> List<Record>
   fresh
 }
 
-// The records are on the disk when this returns.
 fn append(edit log: io.Appender, records: [Record]) {
+  // The records are on the disk when this returns.
+  claim if succeeds and not records.is_empty() {
+    log.added == old log.added + as_lines(records).bytes and log.synced_size == log.size
+  }
+
   if records.is_empty() { return }
   log.add(as_lines(records))
   log.sync()
@@ -129,5 +150,7 @@ fn load_checkpoint(folder: Path) -> Checkpoint? {
 }
 
 fn save_checkpoint(folder: Path, checkpoint: Checkpoint) {
+  claim if succeeds { io.save returned _ }
+
   io.save(checkpoint_path(folder), "{json.encode(checkpoint)}\n")
 }

@@ -5,6 +5,11 @@ import ./archive { Archive }
 import ./service { CursorExpired, Service }
 
 pub fn finish_scan(service: Service, edit archive: Archive) {
+  // Each page is added, which saves its checkpoint, before the next is requested.
+  claim before Service.fetch_page {
+    after Service.fetch_page returned fetched { Archive.add_page(page: fetched) returned _ }
+  }
+
   // A run only starts over once, or cursors that always expire would keep it going forever.
   follow_cursors(service, edit archive) catch CursorExpired(_) {
     io.print_error("audit-export: the cursor has expired, so the scan starts again")
