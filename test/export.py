@@ -4,15 +4,18 @@ import http.server
 import json
 import os
 import subprocess
+import sys
 import threading
+import time
 import urllib.parse
 
 numbers = []  # The service's records, in order. Its cursor is a position in this list.
+page_sent = threading.Semaphore(0)
 
 
 def line(number):
-    time = f"2027-01-07T00:00:00.{number // 3:09}Z"
-    return f'{{"time":"{time}","id":"r{number % 3}","actor":"user{number}","action":"sign-in"}}'
+    when = f"2027-01-07T00:00:00.{number // 3:09}Z"
+    return f'{{"time":"{when}","id":"r{number % 3}","actor":"user{number}","action":"sign-in"}}'
 
 
 class Service(http.server.BaseHTTPRequestHandler):
@@ -28,12 +31,19 @@ class Service(http.server.BaseHTTPRequestHandler):
         self.send_header("Content-Length", str(len(body)))
         self.end_headers()
         self.wfile.write(body)
+        page_sent.release()
 
     def log_message(self, *_):
         pass
 
 
-server = http.server.ThreadingHTTPServer(("127.0.0.1", int(os.environ["PORT"])), Service)
+class Server(http.server.ThreadingHTTPServer):
+    def handle_error(self, request, address):
+        if not isinstance(sys.exc_info()[1], ConnectionError):  # A killed run drops its connection.
+            super().handle_error(request, address)
+
+
+server = Server(("127.0.0.1", int(os.environ["PORT"])), Service)
 threading.Thread(target=server.serve_forever, daemon=True).start()
 os.environ["AUDIT_URL"] = f"http://127.0.0.1:{server.server_port}"
 os.environ["AUDIT_TOKEN"] = "placeholder-token"
@@ -51,6 +61,16 @@ def holds(name, expected):
 
 evens = range(0, 400_000, 2)
 numbers.extend(evens)
+
+# Each run is killed at a different point in handling a page, and the last one finishes.
+for delay_ms in range(10):
+    page_sent = threading.Semaphore(0)
+    with subprocess.Popen(command) as process:
+        for _ in range(3):
+            assert page_sent.acquire(timeout=60)
+        time.sleep(delay_ms / 1000)
+        process.kill()
+
 assert run_export() == "kept 200000, dropped 0, late 0\n"
 assert holds("records.ndjson", evens)
 
