@@ -3,12 +3,30 @@
 ## Open questions
 - **Is a late record also a dropped one?** SPEC.md has three counts, but says that the number dropped is the page size minus the number kept. So late records count as dropped too, and `late` says how many of the dropped ones were set aside.
 - **Does every record with an earlier key go to the late file?** A repeat has an earlier key too, and SPEC.md says to drop it. So a record is late only if neither file has its key yet.
+- **Who does the later rescan?** Running a finished export again does it. Late records stay in the late file, since the output file is only ever added to.
+- **Can the service delete or change a record?** SPEC.md only has insertions, so it's assumed not to. A deletion behind the reader could make it skip a record with no warning, which a rescan would find. A changed record with a known key is dropped as a repeat.
 
 ## Rules that must always hold
 1. Keys in the output file are strictly increasing, so no record is there twice.
 2. Merging a page after a given last key keeps exactly the records above it, and the number dropped is the page size minus the number kept.
 3. The checkpoint never names a key that isn't already in the file, even after a power cut.
 4. An interrupted and resumed export produces the same file as an uninterrupted one over the same records.
-5. No record that the service sent is lost: each is in the output file or the late file, and only once.
+5. No record is lost: each one in a page that has been checkpointed is in the output file or the late file, and only once.
 6. Each page's checkpoint is saved before the next page is requested.
 7. Requests stay under the service's stated rate.
+
+## Other rules
+- Times are compared as instants, to the nanosecond, and ids by their bytes.
+- A page that's out of order is sorted. If it has a key twice, the first is kept and the rest are dropped.
+- A record is written with its fields, their order and its numbers as they came. Whitespace is removed, and a string's escapes may be spelled differently.
+- A page with a malformed record, or with no `next_cursor` field, stops the run, and none of it is written. So does a cursor that the run has already followed.
+- The counts cover the whole scan, including the runs that were interrupted, and start again with each rescan. `late` counts only the records that this scan added to the late file. A note on standard error gives that file's total.
+- Shifted pages and late records don't change the exit code.
+- When a cursor has expired, the scan and its counts start again from the first page. A second expiry in one run stops it.
+- A request is tried up to six times, for a minute each, after a lost connection or a 429, 500, 502, 503 or 504. Retry-After is obeyed, and redirects aren't followed.
+- Requests are spaced evenly, and retries count toward the rate. Each run counts only its own.
+- The token is only sent over https, or to the same machine.
+- A second run on a folder that's in use is refused at once.
+- A folder is refused, and its records are left alone, if they have no checkpoint, don't match it, or came from another AUDIT_URL. Whatever follows the checkpointed part of either file is cut off.
+- A folder that the program creates can only be read by its owner.
+- Memory grows with the page size, the number of late records and the cursors that a run has followed, and not with the output file.
