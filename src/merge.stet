@@ -31,7 +31,10 @@ pub fn merge(last: RecordKey?, page: [Record]) -> Merged {
   var kept = List<Record>(), dropped = List<Record>()
   sorted = page.sorted_by(sent => sent.key)
   for at, sent in sorted {
+    // The page is sorted, so a record above the last key is only dropped if its key was just kept.
     invariant if kept.last() is some(newest) { at > 0 and newest.key <= sorted[at - 1].key }
+
+    // So each key that's above it has been kept, as far as the loop has come.
     invariant every done in sorted[..at] {
       if is_above(done.key, last) {
         any each in kept { each.key == done.key }
