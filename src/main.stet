@@ -20,6 +20,13 @@ data Options {
 
 Options is cli.Cli { folder as "FOLDER" }
 
+// Every request is made by a client that keeps to the rate which the command line gave.
+claim never uses network except [Service.fetch_page]
+
+claim before Service.fetch_page(service, _) {
+  any cli.read<Options>(_, _, _, _, _) returned options { service.keeps_to(options.rate) }
+}
+
 fn configured_service(options: Options) -> Service {
   url = settings.url("AUDIT_URL") else fail error.other("AUDIT_URL isn't set")
   Service.new(url, web.bearer_from_env("AUDIT_TOKEN", url), options.page_size, options.rate)

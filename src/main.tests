@@ -18,10 +18,12 @@ shared type FakeAudit {
   last_seen: List<Int> = [],        // what it had when it sent its latest page
   refusals: List<(Int, Int)> = [],  // a position and a status, for each of the next refusals
   positions: List<Int> = [],        // where each page that it sent began
+  times: List<Moment> = [],         // when each request came, even one that it refused
 }
 
 FakeAudit is Peers {
   fn respond(edit self, request: PeerRequest) -> FakeResponse {
+    @times.push(request.at)
     expect request.route == ["GET", "records"]
     expect request.header("authorization") == "Bearer placeholder-token"
     limit = request.query.get("limit")?.to_int() else return FakeResponse { status: 400 }
@@ -132,6 +134,26 @@ test "a skip is always reported, and a rescan finds it" (batches: Batches) {
     both_files = (output_text() else "") + (late_text() else "")
     expect both_files.lines().sorted() == sample_file(Peers.numbers).lines().sorted()
   })
+}
+
+// ## The rate
+
+test "requests are spaced for --rate, or for the service's 300 a minute" {
+  (option, rate) = each(("", 300), ("--rate 1", 1), ("--rate 7", 7), ("--rate 600", 600))
+  with_service([1, 2, 3, 4, 5, 6], () => {
+    Peers.refusals = [(2, 503), (4, 410)]  // A retry counts too, and so does starting again.
+    expect run_command("{option} --page-size 1 out").exit_code == 0
+
+    gaps = gaps_between(Peers.times)
+    expect gaps.size == 11 and gaps.all(gap => gap * rate >= 1m)
+
+    // It isn't needlessly slow, either. The client adds a margin of up to a tenth.
+    expect gaps.any(gap => gap * rate < 70s)
+  })
+}
+
+fn gaps_between(times: [Moment]) -> List<Duration> {
+  List.filled_by(times.size - 1, i => times[i + 1] - times[i])
 }
 
 // ## Failures

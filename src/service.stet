@@ -22,9 +22,16 @@ pub CursorExpired is Shown {
   fn text(self) -> LogLine { "the service says that the cursor has expired" }
 }
 
+// Whether the client allows one request at a time, with a gap that fits `rate` in a minute.
+pub spec fn Service.keeps_to(self, rate: Rate) -> Bool {
+  @api.max_rate is some(limit) and limit.n == 1 and limit.per.ms() * rate >= 60_000
+}
+
 // Reading a page changes nothing, so a request that fails is simply made again. Every attempt
 // counts toward the rate, and they're spaced evenly so that a restart can't double a burst.
 pub fn Service.new(url: Url, auth: web.Auth?, page_size: PageSize, rate: Rate) -> Service {
+  claim if succeeds { result.keeps_to(rate) }
+
   retry = web.Retry { max_attempts: 6, statuses: [429, 500, 502, 503, 504], first_delay: 500ms }
   max_rate = rate_limit.WindowLimit { n: 1, per: Duration.from_ms(60_000.ceil_div(rate)) }
   api = web.Client { site: web.site(url), auth, timeout: 1m, retry, max_rate }
@@ -33,6 +40,12 @@ pub fn Service.new(url: Url, auth: web.Auth?, page_size: PageSize, rate: Rate) -
 
 // With no cursor, this fetches the first page.
 pub fn Service.fetch_page(self, cursor: Text?) -> Page {
+  // There's no way round the client's rate. It wouldn't count a redirect, so none is followed.
+  claim never uses network except [web.Client.request]
+  claim before web.Client.request(api, _, call) {
+    api.max_rate == @api.max_rate and call.max_redirects == 0
+  }
+
   path: Url = "/records?limit={@page_size}"
   call = web.Request { max_body: json.max_size, decompress: true }
   response = @api.request(path.add_query_param("cursor", cursor), call) catch e {
