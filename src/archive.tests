@@ -1,3 +1,4 @@
+import file_details
 import system { FakeDisk }
 import ./samples { sample_file, sample_key, sample_records }
 
@@ -131,4 +132,10 @@ test "records aren't cut because the checkpoint is missing or damaged" {
 test "only one run has the folder at a time" {
   _first = Archive.open("out", source)
   expect add_pages([]) fails error.Error(e) and "{e}".contains("another export is using")
+}
+
+test "a new folder is private to its owner, and so are any new ones above it" {
+  _ = Archive.open("exports/out", source)
+  expect file_details.metadata("exports", follow: false)?.mode == 0o700
+  expect file_details.metadata("exports/out", follow: false)?.mode == 0o700
 }

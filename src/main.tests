@@ -69,6 +69,12 @@ test "every record is written, in order" {
   })
 }
 
+test "a page has 500 records unless --page-size is given" {
+  with_service(List.filled_by(501, number => number), () => {
+    expect run_command("out").exit_code == 0 and Peers.positions == [0, 500]
+  })
+}
+
 test "a service with no records gives an empty file" {
   with_service([], () => {
     expect run_export() == CommandResult { stdout: "kept 0, dropped 0, late 0\n" }
@@ -223,6 +229,15 @@ test "a run gives up when a second cursor expires" {
   })
 }
 
+test "a 410 on the first page is a refusal, since there's no cursor to expire" {
+  with_service([1, 2], () => {
+    Peers.refusals = [(0, 410)]
+    run = run_export()
+    expect run.exit_code == 1 and run.stderr.contains("410") and not run.stderr.contains("expired")
+    expect Peers.times.size == 1
+  })
+}
+
 test "of two exports to one folder at once, one is refused" {
   with_service([1, 2, 3, 4], () => {
     set_peer("audit", :slow(20s))  // So the first is still going when the second starts.
@@ -258,6 +273,19 @@ test "a folder with records in it isn't used for another service" {
     run = run_command(elsewhere)
     expect run.exit_code == 1 and run.stderr.contains("another service's records")
     expect run_command("AUDIT_URL={peer_address("audit")}/ out").exit_code == 0
+  })
+}
+
+test "the token isn't sent over plain http to another machine" {
+  host =
+    each("audit.example", "10.0.0.7", "[2001:db8::7]", "127.0.0.1.example", "localhost.example")
+  with_service([1], () => {
+    run = run_command("AUDIT_URL=http://{host} out")
+    expect run.exit_code == 2 and run.stderr.contains("https")
+    expect not run.stderr.contains("placeholder-token")
+
+    // The address is refused for its scheme alone. Over https, the run tries to reach it.
+    expect run_command("AUDIT_URL=https://{host} out").stderr.contains("can't fetch a page")
   })
 }
 

@@ -47,17 +47,31 @@ test "a dropped connection or a passing error is tried again" {
     [half_a_page, Step { action: :close }],
     [half_a_page, Step { after_ms: 10, action: :reset }],
     [],
+    response_steps(10, 429, ""),
     response_steps(10, 500, ""),
+    response_steps(10, 502, ""),
     response_steps(10, 503, ""),
+    response_steps(10, 504, ""),
   )
   seen = exchange([none], [trouble, last_page()])
   expect seen.pages[0]?.records == sample_records([4]) and seen.arrivals.size == 2
 }
 
 test "a service that keeps failing is tried six times, and a refusal once" {
-  (status, attempts) = each((503, 6), (401, 1))
+  (status, attempts) = each((503, 6), (400, 1), (401, 1), (403, 1), (404, 1), (501, 1))
   seen = exchange([none], [response_steps(10, status, "")])
   expect seen.pages[0] is none and seen.arrivals.size == attempts
+}
+
+test "a silent service is given a minute, and then tried again" {
+  seen = exchange([none], [[], last_page()])
+  expect 60_000 <= seen.arrivals[1].at_ms - seen.arrivals[0].at_ms < 61_000
+}
+
+test "a redirect isn't followed" {
+  head = "HTTP/1.1 {each(301, 302, 303, 307, 308)} Moved\r\nlocation: /v2/records\r\n"
+  seen = exchange([none], [[test_peers.send(10, head + "content-length: 0\r\n\r\n")], last_page()])
+  expect seen.pages[0] is none and seen.arrivals.size == 1
 }
 
 test "requests stay under the rate, retries included" {
