@@ -43,8 +43,8 @@ pub fn Archive.open(folder: Path, source: Str) -> Archive {
 
   // This comes before any record is written, so records with no checkpoint are never ours to cut.
   if saved is none { save_checkpoint(folder, checkpoint) }
-  output.cut_to(checkpoint.records_size)
-  late.cut_to(checkpoint.late_size)
+  cut_back(edit output, checkpoint.records_size)
+  cut_back(edit late, checkpoint.late_size)
   Archive { folder, output, late, late_keys, checkpoint }
 }
 
@@ -52,6 +52,13 @@ fn open_log(path: Path) -> io.Appender {
   io.open_appender(path, wait: 0s) catch io.Error { reason: :busy, .. } {
     fail error.other("another export is using {path}")
   }
+}
+
+// Without the sync, a power cut could bring a torn end back after the export has finished. It's
+// needed even if there's nothing to cut, since an earlier run may have been killed just before it.
+fn cut_back(edit log: io.Appender, size: Size) {
+  log.cut_to(size)
+  log.sync()
 }
 
 fn is_in_file(checkpoint: Checkpoint, output: io.Appender) -> Bool {

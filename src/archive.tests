@@ -87,6 +87,19 @@ test "what a crash left after the checkpoint is cut off" {
   expect output_text() == sample_file([1, 2])
 }
 
+test "what was cut off stays off after a power cut, even if nothing is added in its place" {
+  _ = add_pages([page_of([2], "a"), page_of([1], "b")])
+  for name in ["records", "late"] {
+    file = io.open_to_write("out/{name}.ndjson")
+    file.add(sample_file([3]) + `{"time":"20`)
+    file.sync()
+  }
+
+  _ = add_pages([page_of([], none)])
+  Disk.restart(each(0..10))
+  expect output_text() == sample_file([2]) and late_text() == sample_file([1])
+}
+
 test "after a power cut at any point, the checkpoint's key is in the file" {
   Disk.power_loss_after = each(0..30)
   _ = add_pages([page_of([1, 2], "a"), page_of([2, 3, 4], none)]) catch _ {
