@@ -151,12 +151,29 @@ fn append(edit log: io.Appender, records: [Record]) {
 fn as_lines(records: [Record]) -> Text { records.map(each => "{each.line}\n").join("") }
 
 fn load_checkpoint(folder: Path) -> Checkpoint? {
+  // It returns what the file says, and none only if there's no file.
+  claim before io.read(path, _) { path == checkpoint_path(folder) }
+  claim if succeeds {
+    match result {
+      some(checkpoint) => any io.read(_, _) returned text {
+        json.means_as_saved(json.unmarked(text), checkpoint)
+      }
+      none => io.read failed io.Error { reason: :missing, .. }
+    }
+  }
+
   path = checkpoint_path(folder)
   saved = io.read(path) catch io.Error { reason: :missing, .. } { return none }
   json.decode_saved<Checkpoint>(saved) catch e { fail error.other("{path} is damaged: {e}") }
 }
 
 fn save_checkpoint(folder: Path, checkpoint: Checkpoint) {
+  // All that it writes is the checkpoint, durably and where `load_checkpoint` looks for it.
+  claim never uses files except [io.save]
+  claim before io.save(path, text, durable) {
+    path == checkpoint_path(folder) and json.means_as_saved(text, checkpoint) and durable
+  }
+
   claim if succeeds { io.save returned _ }
 
   io.save(checkpoint_path(folder), "{json.encode(checkpoint)}\n")
