@@ -4,8 +4,9 @@ import error
 import io
 import json
 import ./checkpoint { Checkpoint, Counts, Scan }
+import ./lines { as_lines, file_of }
 import ./lookup
-import ./merge { merge }
+import ./merge { is_increasing, merge }
 import ./record { Record, RecordKey }
 import ./service { Page }
 
@@ -15,6 +16,19 @@ pub type Archive {
   late: io.Appender,
   late_keys: Set<RecordKey>,  // The late file is in order of discovery, so it can't be searched.
   pub readonly checkpoint: Checkpoint,
+}
+
+// Whether the file now holds exactly these records, if it held `found` when it was opened.
+spec fn has_lines(log: io.Appender, found: [u8], records: [Record]) -> Bool {
+  log.contents(found) == file_of(records) and log.size == file_of(records).size
+}
+
+// Whether the output file is these records, in order, and the checkpoint is at the end of them.
+spec fn Archive.has_output(self, found: [u8], records: [Record]) -> Bool {
+  has_lines(@output, found, records)
+    and is_increasing(records)
+    and @checkpoint.last_key == records.last()?.key
+    and @checkpoint.records_size == @output.size
 }
 
 fn checkpoint_path(folder: Path) -> Path { "{folder}/checkpoint.json" }
@@ -106,6 +120,15 @@ pub fn Archive.add_page(edit self, page: Page) {
 
   claim if succeeds { save_checkpoint(checkpoint: @checkpoint) returned _ }
 
+  // The whole output file stays in order. It gains the records that the merge kept, and no others.
+  claim every found: List<u8> {
+    every written: List<Record> {
+      if succeeds and (old self).has_output(found, written) {
+        @has_output(found, written + merge(old @checkpoint.last_key, page.records).kept)
+      }
+    }
+  }
+
   merged = merge(@checkpoint.last_key, page.records)
   append(edit @output, merged.kept)
 
@@ -138,17 +161,21 @@ fn first_sightings(edit seen: Set<RecordKey>, records: [Record]) -> List<Record>
 }
 
 fn append(edit log: io.Appender, records: [Record]) {
-  // The records are on the disk when this returns.
-  claim if succeeds and not records.is_empty() {
-    log.added == old log.added + as_lines(records).bytes and log.synced_size == log.size
+  // It adds the records and nothing else, and they're on the disk when it returns.
+  claim log.file.name == old log.file.name
+  claim if succeeds {
+    log.added == old log.added + file_of(records)
+      and log.size == old log.size + file_of(records).size
+  }
+
+  claim if succeeds and (not records.is_empty() or old log.synced_size == old log.size) {
+    log.synced_size == log.size
   }
 
   if records.is_empty() { return }
   log.add(as_lines(records))
   log.sync()
 }
-
-fn as_lines(records: [Record]) -> Text { records.map(each => "{each.line}\n").join("") }
 
 fn load_checkpoint(folder: Path) -> Checkpoint? {
   // It returns what the file says, and none only if there's no file.
