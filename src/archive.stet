@@ -18,6 +18,16 @@ pub type Archive {
   pub readonly checkpoint: Checkpoint,
 }
 
+// Whether the checkpoint covers all of both files, and they're on the disk. It's false of an
+// Archive whose `add_page` has failed.
+pub spec fn Archive.is_committed(self) -> Bool {
+  is_synced_at(@output, @checkpoint.records_size) and is_synced_at(@late, @checkpoint.late_size)
+}
+
+spec fn is_synced_at(log: io.Appender, size: Int) -> Bool {
+  log.size == size and log.synced_size == size
+}
+
 // Whether the file now holds exactly these records, if it held `found` when it was opened.
 spec fn has_lines(log: io.Appender, found: [u8], records: [Record]) -> Bool {
   log.contents(found) == file_of(records) and log.size == file_of(records).size
@@ -36,6 +46,8 @@ fn checkpoint_path(folder: Path) -> Path { "{folder}/checkpoint.json" }
 // Starts an export in the folder, or takes up the one that's there. The lock on the output file
 // keeps other runs out until the Archive is dropped.
 pub fn Archive.open(folder: Path, source: Str) -> Archive {
+  claim if succeeds { result.is_committed() and result.folder == folder }
+
   io.make_private_folders(folder)
   var output = open_log("{folder}/records.ndjson"), late = open_log("{folder}/late.ndjson")
   saved = load_checkpoint(folder)
@@ -71,6 +83,8 @@ fn open_log(path: Path) -> io.Appender {
 // Without the sync, a power cut could bring a torn end back after the export has finished. It's
 // needed even if there's nothing to cut, since an earlier run may have been killed just before it.
 fn cut_back(edit log: io.Appender, size: Size) {
+  claim if succeeds { is_synced_at(log, size) }
+
   log.cut_to(size)
   log.sync()
 }
@@ -103,6 +117,20 @@ pub fn Archive.abandon_scan(edit self) { @checkpoint.scan = Scan.new() }
 
 // If this fails, the folder has to be opened again before another page is added.
 pub fn Archive.add_page(edit self, page: Page) {
+  proved require @is_committed()
+  claim if succeeds { @is_committed() }
+
+  // It only adds to the two files, and its last write is the checkpoint, which has their synced
+  // sizes.
+  claim never uses files except [files.read, append, save_checkpoint]
+  claim before append { save_checkpoint never called }
+  claim save_checkpoint.calls.size <= 1
+  claim before save_checkpoint(folder, next) {
+    folder == old @folder
+      and has_appended(old @output.file.name, next.records_size)
+      and has_appended(old @late.file.name, next.late_size)
+  }
+
   // The checkpoint only moves to a key whose record has been written to the output file and synced.
   claim before save_checkpoint(_, next) {
     next.last_key == old @checkpoint.last_key or any append(log, records) returned _ {
@@ -119,6 +147,8 @@ pub fn Archive.add_page(edit self, page: Page) {
   }
 
   claim if succeeds { save_checkpoint(checkpoint: @checkpoint) returned _ }
+  claim @folder == old @folder and @checkpoint.source == old @checkpoint.source
+  claim if succeeds { @checkpoint.scan.next_cursor == page.next_cursor }
 
   // The whole output file stays in order. It gains the records that the merge kept, and no others.
   claim every found: List<u8> {
@@ -150,6 +180,11 @@ pub fn Archive.add_page(edit self, page: Page) {
   @checkpoint = next
 }
 
+// Whether a call of `append` has left the named file at this size, with all of it on the disk.
+spec fn has_appended(name: Str, size: Int) -> Bool {
+  any append(log, _) returned _ { log.file.name == name and is_synced_at(log, size) }
+}
+
 // Returns the records whose keys haven't been seen, and marks those keys as seen.
 fn first_sightings(edit seen: Set<RecordKey>, records: [Record]) -> List<Record> {
   var fresh = List<Record>()
@@ -162,6 +197,7 @@ fn first_sightings(edit seen: Set<RecordKey>, records: [Record]) -> List<Record>
 
 fn append(edit log: io.Appender, records: [Record]) {
   // It adds the records and nothing else, and they're on the disk when it returns.
+  claim never uses files except [io.Appender.add, io.Appender.sync]
   claim log.file.name == old log.file.name
   claim if succeeds {
     log.added == old log.added + file_of(records)

@@ -5,6 +5,8 @@ import ./archive { Archive }
 import ./service { CursorExpired, Service }
 
 pub fn finish_scan(service: Service, edit archive: Archive) {
+  proved require archive.is_committed()
+
   // Each page is added, which saves its checkpoint, before the next is requested.
   claim before Service.fetch_page {
     after Service.fetch_page returned fetched { Archive.add_page(page: fetched) returned _ }
@@ -19,8 +21,13 @@ pub fn finish_scan(service: Service, edit archive: Archive) {
 }
 
 fn follow_cursors(service: Service, edit archive: Archive) {
+  proved require archive.is_committed()
+  claim if fails CursorExpired(_) { archive.is_committed() }
+
   var followed = Set<Text>()
   loop {
+    invariant archive.is_committed()
+
     cursor = archive.checkpoint.scan.next_cursor
     if cursor is some(text) { _ = followed.add(text) }
 

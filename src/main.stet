@@ -27,6 +27,9 @@ claim before Service.fetch_page(service, _) {
   any cli.read<Options>(_, _, _, _, _) returned options { service.keeps_to(options.rate) }
 }
 
+// Nothing else changes the folder, so the claims on these two cover every write.
+claim never uses files except [files.read, Archive.open, Archive.add_page]
+
 fn configured_service(options: Options) -> Service {
   url = settings.url("AUDIT_URL") else fail error.other("AUDIT_URL isn't set")
   Service.new(url, web.bearer_from_env("AUDIT_TOKEN", url), options.page_size, options.rate)
