@@ -2,7 +2,9 @@
 // an export of any length needs no index in memory. Each function looks at just the first `size`
 // bytes, which are the part that the checkpoint covers.
 import io
-import ./record { Record, RecordKey }
+import ./lines { all_read_back, file_of, is_line, is_line_with, start_of }
+import ./merge { is_increasing }
+import ./record { Record, RecordKey, has_key }
 
 const chunk_size = 512
 
@@ -16,14 +18,37 @@ pub DamagedLine is Shown {
 // `end` is just past the line's newline.
 data Line { start: Int, end: Int, key: RecordKey }
 
+// Whether the file is these records, in order of key, as far as any read has shown. The limit of
+// 256 TB is the longest list that a claim can range over.
+pub spec fn has_sorted(file: io.File, size: Size, written: [Record]) -> Bool {
+  io.holds(file.name, file_of(written))
+    and size == file_of(written).size <= 1 << 48
+    and all_read_back(written)
+    and is_increasing(written)
+}
+
 pub fn last_key(file: io.File, size: Size) -> RecordKey? {
   if size == 0 { none } else { line_around(file, size, size - 1).key }
 }
 
 // Returns the records whose keys aren't in the file.
 pub fn missing(file: io.File, size: Size, records: [Record]) -> List<Record> {
+  claim never uses files except [files.read]
+  claim every written: List<Record> {
+    if succeeds and has_sorted(file, size, written) {
+      result == records.filter(wanted => not has_key(written, wanted.key))
+    }
+  }
+
   var absent = List<Record>(), guess = 0
-  for wanted in records {
+  for at, wanted in records {
+    invariant guess >= 0
+    invariant every written: List<Record> {
+      if has_sorted(file, size, written) {
+        absent == records[..at].filter(done => not has_key(written, done.key))
+      }
+    }
+
     // Repeats come in runs, so the next one is usually on the next line.
     match find(file, size, wanted.key, guess) {
       some(line) => guess = line.end
@@ -36,9 +61,28 @@ pub fn missing(file: io.File, size: Size, records: [Record]) -> List<Record> {
 
 // A binary search, which looks first at the offset `guess`.
 fn find(file: io.File, size: Size, key: RecordKey, guess: Int) -> Line? {
+  proved require guess >= 0
+  claim if succeeds and result is some(line) { line.end >= 0 }
+  claim every written: List<Record> {
+    if succeeds and has_sorted(file, size, written) {
+      (result is not none) == has_key(written, key)
+    }
+  }
+
   var low = 0, high: Int = size, probe = if guess < size { guess } else { size / 2 }
   while low < high {
+    invariant 0 <= low and high <= size and (low >= high or low <= probe < high)
+    invariant every written: List<Record> {
+      if has_sorted(file, size, written) { is_between(written, key, low, high) }
+    }
+
     line = line_around(file, size, probe)
+    prove every written: List<Record> {
+      if has_sorted(file, size, written) { splits(written, line, key) }
+    } by {
+      line_splits(written, line, key)
+    }
+
     if line.key == key { return line }
     if line.key < key { low = line.end } else { high = line.start }
     probe = low + (high - low) / 2
@@ -48,6 +92,14 @@ fn find(file: io.File, size: Size, key: RecordKey, guess: Int) -> Line? {
 }
 
 fn line_around(file: io.File, size: Size, offset: Int) -> Line {
+  proved require 0 <= offset < size
+  claim every contents: List<u8> {
+    if succeeds and io.holds(file.name, contents) {
+      is_line_with(contents, result.start, result.end, result.key)
+        and result.start <= offset < result.end <= size
+    }
+  }
+
   start = line_start(file, offset)
   text = read_line(file, size, start) else fail DamagedLine { file: file.name, offset }
   key = RecordKey.of_line(text) else fail DamagedLine { file: file.name, offset }
@@ -56,8 +108,27 @@ fn line_around(file: io.File, size: Size, offset: Int) -> Line {
 
 // Returns the line without its newline, or none if it has none.
 fn read_line(file: io.File, size: Size, start: Int) -> List<u8>? {
+  proved require start >= 0
+  claim every contents: List<u8> {
+    if succeeds and result is some(line) and io.holds(file.name, contents) {
+      end = start + line.size
+      end < size
+        and end < contents.size
+        and line == contents[start..end]
+        and contents[end] == '\n'
+        and not line.has('\n')
+    }
+  }
+
   var text = List<u8>()
   for at in start..size by chunk_size {
+    invariant not text.has('\n') and (at >= size or text.size == at - start)
+    invariant every contents: List<u8> {
+      if io.holds(file.name, contents) and start < at < size {
+        at <= contents.size and text == contents[start..at]
+      }
+    }
+
     chunk = read_range(file, at, min(at + chunk_size, size))
     (before, after) = chunk.cut('\n')
     text.extend(before)
@@ -68,8 +139,25 @@ fn read_line(file: io.File, size: Size, start: Int) -> List<u8>? {
 }
 
 fn line_start(file: io.File, offset: Int) -> Int {
+  proved require offset >= 0
+  claim if succeeds { 0 <= result <= offset }
+  claim every contents: List<u8> {
+    if succeeds and io.holds(file.name, contents) {
+      offset <= contents.size
+        and (result == 0 or contents[result - 1] == '\n')
+        and every at in result..offset { contents[at] != '\n' }
+    }
+  }
+
   var end = offset
   while end > 0 {
+    invariant 0 <= end <= offset
+    invariant every contents: List<u8> {
+      if io.holds(file.name, contents) and end < offset {
+        offset <= contents.size and every at in end..offset { contents[at] != '\n' }
+      }
+    }
+
     start = max(end - chunk_size, 0)
     if read_range(file, start, end).find_last('\n') is some(newline) { return start + newline + 1 }
     end = start
@@ -79,5 +167,50 @@ fn line_start(file: io.File, offset: Int) -> Int {
 }
 
 fn read_range(file: io.File, start: Int, end: Int) -> List<u8> {
+  proved require 0 <= start < end
+  claim if succeeds { result.size == end - start }
+  claim every contents: List<u8> {
+    if succeeds and io.holds(file.name, contents) {
+      end <= contents.size and result == contents[start..end]
+    }
+  }
+
   file.read_exact(start, end - start) else fail file.error(:changed)
+}
+
+// ## Why the search is right
+
+// Whether any record with this key has its line between the two offsets.
+spec fn is_between(written: [Record], key: RecordKey, low: Int, high: Int) -> Bool {
+  every i in 0..written.size {
+    if written[i].key == key { low <= start_of(written, i) < high }
+  }
+}
+
+// Whether the line's key is in the file, and comparing with it tells which side `key` is on.
+spec fn splits(written: [Record], line: Line, key: RecordKey) -> Bool {
+  has_key(written, line.key) and every i in 0..written.size {
+    if written[i].key == key {
+      (key <= line.key or start_of(written, i) >= line.end)
+        and (key >= line.key or start_of(written, i) < line.start)
+    }
+  }
+}
+
+proof fn line_splits(written: [Record], line: Line, key: RecordKey) {
+  require all_read_back(written),
+    is_increasing(written),
+    is_line_with(file_of(written), line.start, line.end, line.key)
+  claim splits(written, line, key)
+
+  lines.line_is_record(written, line.start, line.end, line.key)
+  prove every i in 0..written.size {
+    every j in i + 1..written.size { written[i].key < written[j].key }
+  }
+
+  prove every i in 0..=written.size {
+    every j in i + 1..=written.size { start_of(written, i) < start_of(written, j) }
+  } by {
+    lines.starts_increase(written, i, j)
+  }
 }

@@ -3,7 +3,7 @@ import ./samples { sample_file, sample_key, sample_line, sample_records }
 
 with Fs, Disk, FileInfo, FileControl = FakeDisk.new()
 
-fn file_of(contents: Str) -> io.File {
+fn file_with(contents: Str) -> io.File {
   io.save("records", contents)
   io.open("records")
 }
@@ -14,7 +14,7 @@ test "finds what a plain search finds" (written: List<Number>, asked: List<Numbe
   var numbers = written.map(number => Int(number)).sorted()
   numbers.dedup()
   contents = sample_file(numbers)
-  file = file_of(contents + sample_file([40]))
+  file = file_with(contents + sample_file([40]))
 
   wanted = asked.map(number => Int(number)) + [40]
   expect missing(file, contents.size, sample_records(wanted))
@@ -25,7 +25,7 @@ test "finds what a plain search finds" (written: List<Number>, asked: List<Numbe
 test "a line may be any length, and end anywhere in a chunk" {
   padding = " ".repeat(each(0..2 * chunk_size + 10))
   contents = [1, 3, 5].map(number => "{sample_line(number)}{padding}\n").join("")
-  file = file_of(contents)
+  file = file_with(contents)
   expect missing(file, contents.size, sample_records([5, 0, 1, 2, 3, 4, 6]))
     == sample_records([0, 2, 4, 6])
   expect last_key(file, contents.size) == sample_key(5)
@@ -33,7 +33,7 @@ test "a line may be any length, and end anywhere in a chunk" {
 
 test "a line that isn't a whole record is reported" {
   contents = sample_file([1]) + each("\n", "not a record\n", sample_line(2))
-  file = file_of(contents)
+  file = file_with(contents)
   expect last_key(file, contents.size) fails DamagedLine { .. }
   expect missing(file, contents.size, sample_records([2])) fails DamagedLine { .. }
 }

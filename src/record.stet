@@ -9,6 +9,19 @@ pub RecordKey is Ordered
 // `line` is the whole record, as JSON on one line.
 pub data Record { key: RecordKey, line: Text }
 
+// Whether the record can be found again once it's in a file: it's one line, which gives its key.
+// The proofs take this as a condition. That it's true of every record in a page is only tested.
+pub spec fn Record.reads_back(self) -> Bool { not @line.bytes.has('\n') and key_of(@line) == @key }
+
+// `RecordKey.of_line`, for a proof's lists, which may be longer than any that code can hold.
+pub spec fn key_of(line: [u8]) -> RecordKey? {
+  if line.size <= 1 << 48 { RecordKey.of_line(line) } else { none }
+}
+
+pub spec fn has_key(records: [Record], key: RecordKey) -> Bool {
+  any each in records { each.key == key }
+}
+
 // Apart from its key, a record is only passed on. So it may repeat a name, or nest to any depth.
 pub fn parse_json(source: [u8]) -> json.Doc {
   json.parse_with(source, json.Options { allow_duplicates: true, keep_deeper_raw: true })
