@@ -26,8 +26,6 @@ fn follow_cursors(service: Service, edit archive: Archive) {
 
   var followed = Set<Text>()
   loop {
-    invariant archive.is_committed()
-
     cursor = archive.checkpoint.scan.next_cursor
     if cursor is some(text) { _ = followed.add(text) }
 

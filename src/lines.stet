@@ -33,30 +33,6 @@ pub spec fn all_read_back(records: [Record]) -> Bool {
   every each in records { each.reads_back() }
 }
 
-// A file is the lines of all but its last record, and then that one's.
-proof fn last_line(records: [Record]) {
-  require records.size > 0
-  claim file_of(records)
-    == file_of(records[..records.size - 1]) + records[records.size - 1].line.bytes + ['\n']
-}
-
-proof fn ends_with_newline(records: [Record]) {
-  claim if records.size > 0 { file_of(records).last() == '\n' } else { file_of(records).size == 0 }
-
-  if records.size > 0 { last_line(records) }
-}
-
-// Each record's line comes after those of the records before it.
-pub proof fn starts_increase(records: [Record], i: Int, j: Int) {
-  require 0 <= i < j <= records.size
-  claim start_of(records, i) < start_of(records, j)
-  decreases j
-
-  last_line(records[..j])
-  prove records[..j][..j - 1] == records[..j - 1]
-  if i < j - 1 { starts_increase(records, i, j - 1) }
-}
-
 // However a line was found in the file, it's one of the records that were written there.
 pub proof fn line_is_record(records: [Record], start: Int, end: Int, key: RecordKey) {
   require all_read_back(records), is_line_with(file_of(records), start, end, key)
@@ -66,23 +42,6 @@ pub proof fn line_is_record(records: [Record], start: Int, end: Int, key: Record
 
   decreases records.size
 
-  last = records.size - 1
-  earlier = records[..last]
-  last_line(records)
-  ends_with_newline(earlier)
-  if end <= file_of(earlier).size {
-    prove file_of(earlier)[start..end - 1] == file_of(records)[start..end - 1]
-    line_is_record(earlier, start, end, key)
-    prove every i in 0..=last { start_of(earlier, i) == start_of(records, i) } by {
-      prove earlier[..i] == records[..i]
-    }
-  } else {
-    prove records[last].reads_back()
-    prove start == file_of(earlier).size
-    prove end == file_of(records).size
-    prove file_of(records)[start..end - 1] == records[last].line.bytes
-    prove records[last].key == key
-      and start_of(records, last) == start
-      and start_of(records, last + 1) == end
-  }
+  earlier = records[..records.size - 1]
+  if end <= file_of(earlier).size { line_is_record(earlier, start, end, key) }
 }

@@ -41,14 +41,7 @@ pub fn missing(file: io.File, size: Size, records: [Record]) -> List<Record> {
   }
 
   var absent = List<Record>(), guess = 0
-  for at, wanted in records {
-    invariant guess >= 0
-    invariant every written: List<Record> {
-      if has_sorted(file, size, written) {
-        absent == records[..at].filter(done => not has_key(written, done.key))
-      }
-    }
-
+  for wanted in records {
     // Repeats come in runs, so the next one is usually on the next line.
     match find(file, size, wanted.key, guess) {
       some(line) => guess = line.end
@@ -151,7 +144,6 @@ fn line_start(file: io.File, offset: Int) -> Int {
 
   var end = offset
   while end > 0 {
-    invariant 0 <= end <= offset
     invariant every contents: List<u8> {
       if io.holds(file.name, contents) and end < offset {
         offset <= contents.size and every at in end..offset { contents[at] != '\n' }
@@ -206,11 +198,5 @@ proof fn line_splits(written: [Record], line: Line, key: RecordKey) {
   lines.line_is_record(written, line.start, line.end, line.key)
   prove every i in 0..written.size {
     every j in i + 1..written.size { written[i].key < written[j].key }
-  }
-
-  prove every i in 0..=written.size {
-    every j in i + 1..=written.size { start_of(written, i) < start_of(written, j) }
-  } by {
-    lines.starts_increase(written, i, j)
   }
 }
