@@ -4,10 +4,11 @@ import error
 import io
 import json
 import ./checkpoint { Checkpoint, Counts, Scan }
-import ./lines { as_lines, file_of }
+import ./files { Files, with_new_keys }
+import ./lines { all_read_back, as_lines, file_of }
 import ./lookup
 import ./merge { is_increasing, merge }
-import ./record { Record, RecordKey }
+import ./record { Record, RecordKey, has_key }
 import ./service { Page }
 
 pub type Archive {
@@ -39,6 +40,20 @@ spec fn Archive.has_output(self, found: [u8], records: [Record]) -> Bool {
     and is_increasing(records)
     and @checkpoint.last_key == records.last()?.key
     and @checkpoint.records_size == @output.size
+}
+
+// What the two files held when they were opened.
+data Found { output: List<u8>, late: List<u8> }
+
+// Whether the two files are exactly these records, and the checkpoint and `late_keys` agree.
+spec fn Archive.has_files(self, found: Found, model: Files) -> Bool {
+  @has_output(found.output, model.output)
+    and has_lines(@late, found.late, model.late)
+    and are_keys_of(@late_keys, model.late)
+}
+
+spec fn are_keys_of(keys: Set<RecordKey>, records: [Record]) -> Bool {
+  every key: RecordKey { keys.has(key) == has_key(records, key) }
 }
 
 fn checkpoint_path(folder: Path) -> Path { "{folder}/checkpoint.json" }
@@ -159,13 +174,51 @@ pub fn Archive.add_page(edit self, page: Page) {
     }
   }
 
+  // Each of the page's keys ends up in just one of the files, once, and nothing that was there is
+  // lost. That's if the output file reads back as it was written, and so do the page's records.
+  claim every found: Found {
+    every was: Files {
+      now = was.after(merge(old @checkpoint.last_key, page.records))
+      if succeeds
+          and (old self).has_files(found, was)
+          and was.is_sound()
+          and all_read_back(page.records)
+          and lookup.reads_as(@output.file, file_of(now.output)) {
+        @has_files(found, now) and now.has_taken(was, page.records)
+      }
+    }
+  }
+
   merged = merge(@checkpoint.last_key, page.records)
+  prove every was: Files {
+    if was.is_sound() and all_read_back(page.records) and was.last_key() == @checkpoint.last_key {
+      was.after(merged).has_taken(was, page.records)
+    }
+  } by {
+    files.takes_any_page(was, page.records)
+  }
+
   append(edit @output, merged.kept)
 
   // This comes second, so that a key which the page has twice is found in the output file.
   unwritten = lookup.missing(@output.file, @output.size, merged.dropped)
+  prove every was: Files {
+    output = was.output + merged.kept
+    if lookup.has_sorted(@output.file, @output.size, output) {
+      unwritten == merged.dropped.filter(each => not has_key(output, each.key))
+    }
+  }
+
+  spec old_keys = @late_keys
   late = first_sightings(edit @late_keys, unwritten)
   append(edit @late, late)
+  prove every was: Files {
+    now = was.after(merged)
+    if are_keys_of(old_keys, was.late)
+        and lookup.has_sorted(@output.file, @output.size, now.output) {
+      now.late == was.late + late and are_keys_of(@late_keys, now.late)
+    }
+  }
 
   counts = Counts { kept: merged.kept.size, dropped: merged.dropped.size, late: late.size }
   next = Checkpoint {
@@ -187,8 +240,21 @@ spec fn has_appended(name: Str, size: Int) -> Bool {
 
 // Returns the records whose keys haven't been seen, and marks those keys as seen.
 fn first_sightings(edit seen: Set<RecordKey>, records: [Record]) -> List<Record> {
+  claim every was: Files {
+    if are_keys_of(old seen, was.late) {
+      was.late + result == with_new_keys(was.late, records) and are_keys_of(seen, was.late + result)
+    }
+  }
+
   var fresh = List<Record>()
-  for sighted in records {
+  for at, sighted in records {
+    invariant every was: Files {
+      if are_keys_of(old seen, was.late) {
+        was.late + fresh == with_new_keys(was.late, records[..at])
+          and are_keys_of(seen, was.late + fresh)
+      }
+    }
+
     if seen.add(sighted.key) { fresh.push(sighted) }
   }
 

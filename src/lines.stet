@@ -33,6 +33,16 @@ pub spec fn all_read_back(records: [Record]) -> Bool {
   every each in records { each.reads_back() }
 }
 
+// So a limit on a file's size is also one on its number of records.
+pub proof fn each_takes_a_byte(records: [Record]) {
+  about file_of
+  claim file_of(records).size >= records.size
+
+  decreases records.size
+
+  if records.size > 0 { each_takes_a_byte(records[..records.size - 1]) }
+}
+
 // However a line was found in the file, it's one of the records that were written there.
 pub proof fn line_is_record(records: [Record], start: Int, end: Int, key: RecordKey) {
   require all_read_back(records), is_line_with(file_of(records), start, end, key)

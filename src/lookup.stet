@@ -18,11 +18,16 @@ pub DamagedLine is Shown {
 // `end` is just past the line's newline.
 data Line { start: Int, end: Int, key: RecordKey }
 
-// Whether the file is these records, in order of key, as far as any read has shown. The limit of
-// 256 TB is the longest list that a claim can range over.
+// Whether every read of the file has agreed with `contents`. The limit of 256 TB is the longest
+// list that a claim can range over.
+pub spec fn reads_as(file: io.File, contents: [u8]) -> Bool {
+  io.holds(file.name, contents) and contents.size <= 1 << 48
+}
+
+// Whether the file is these records, in order of key.
 pub spec fn has_sorted(file: io.File, size: Size, written: [Record]) -> Bool {
-  io.holds(file.name, file_of(written))
-    and size == file_of(written).size <= 1 << 48
+  reads_as(file, file_of(written))
+    and size == file_of(written).size
     and all_read_back(written)
     and is_increasing(written)
 }

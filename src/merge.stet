@@ -27,6 +27,7 @@ pub fn merge(last: RecordKey?, page: [Record]) -> Merged {
   // The file's keys go on increasing, and no record vanishes.
   claim is_increasing(result.kept)
   claim every sent in page { result.kept.has(sent) or result.dropped.has(sent) }
+  claim every dropped in result.dropped { page.has(dropped) }
 
   var kept = List<Record>(), dropped = List<Record>()
   sorted = page.sorted_by(sent => sent.key)
