@@ -5,7 +5,7 @@ import io
 import json
 import ./checkpoint { Checkpoint, Counts, Scan }
 import ./files { Files, with_new_keys }
-import ./lines { all_read_back, as_lines, file_of }
+import ./lines { all_read_back, as_lines, file_of, start_of }
 import ./lookup
 import ./merge { is_increasing, merge }
 import ./record { Record, RecordKey, has_key }
@@ -72,7 +72,7 @@ pub fn Archive.open(folder: Path, source: Str) -> Archive {
 
   var checkpoint = copy saved else Checkpoint.empty(source)
   if not is_in_file(checkpoint, output) { fail mismatch(output) }
-  late_keys = read_keys(late, checkpoint.late_size) else fail mismatch(late)
+  late_keys = read_keys(late.file, checkpoint.late_size) else fail mismatch(late)
 
   if checkpoint.source != source {
     if checkpoint.last_key is not none {
@@ -110,14 +110,64 @@ fn is_in_file(checkpoint: Checkpoint, output: io.Appender) -> Bool {
 }
 
 // Returns the keys in the file's first `size` bytes, or none unless those are whole records.
-fn read_keys(log: io.Appender, size: Size) -> Set<RecordKey>? {
-  var keys = Set<RecordKey>(), reader = log.file.reader(max_bytes: size), end = 0
-  while reader.read_until('\n') is some(line) {
-    _ = keys.add(try RecordKey.of_line(line))
-    end += line.size + 1
+fn read_keys(file: io.File, size: Size) -> Set<RecordKey>? {
+  claim every found: List<u8> {
+    every written: List<Record> {
+      if succeeds and result is some(keys) and begins_with(file, found, size, written) {
+        are_keys_of(keys, written)
+      }
+    }
   }
 
-  if end == size and size <= log.size { keys } else { none }
+  var keys = Set<RecordKey>(), reader = file.reader(max_bytes: size), searched = 0
+  spec var count = 0
+
+  // When a line isn't all in the buffer, twice as much is asked for, so a long one takes few
+  // passes.
+  while reader.fill(2 * searched + 1) > searched {
+    invariant reader.name == file.name and reader.end == size and count >= 0 and searched >= 0
+    invariant every found: List<u8> {
+      every written: List<Record> {
+        if begins_with(file, found, size, written) {
+          count <= written.size
+            and reader.position() == start_of(written, count)
+            and are_keys_of(keys, written[..count])
+        }
+      }
+    }
+
+    (line, rest) = reader.buffered().cut('\n')
+    searched = line.size
+    if rest is none { continue }
+
+    key = try RecordKey.of_line(line)
+    prove every found: List<u8> {
+      every written: List<Record> {
+        if begins_with(file, found, size, written) {
+          count < written.size
+            and written[count].key == key
+            and start_of(written, count + 1) == reader.position() + line.size + 1
+        }
+      }
+    } by {
+      lines.next_line(written, count, line)
+    }
+
+    _ = keys.add(key)
+    reader.skip(searched + 1)
+    searched = 0
+    spec count += 1
+  }
+
+  if reader.position() == size { keys } else { none }
+}
+
+// Whether the file holds `found`, whose first `size` bytes are these records.
+spec fn begins_with(file: io.File, found: [u8], size: Size, written: [Record]) -> Bool {
+  io.holds(file.name, found)
+    and file_of(written).is_prefix_of(found)
+    and size == file_of(written).size
+    and all_read_back(written)
 }
 
 fn mismatch(log: io.Appender) -> error.Error {
@@ -137,7 +187,7 @@ pub fn Archive.add_page(edit self, page: Page) {
 
   // It only adds to the two files, and its last write is the checkpoint, which has their synced
   // sizes.
-  claim never uses files except [files.read, append, save_checkpoint]
+  claim never uses files except [lookup.missing, append, save_checkpoint]
   claim before append { save_checkpoint never called }
   claim save_checkpoint.calls.size <= 1
   claim before save_checkpoint(folder, next) {

@@ -55,6 +55,15 @@ test "an earlier key that isn't in the file is late, but only once" {
   expect output_text() == sample_file([2, 4, 6, 7]) and late_text() == sample_file([3, 5, 1])
 }
 
+test "a late record of any length is remembered by the next run" {
+  padding = " ".repeat(each(0, 4000, 4096, 70_000, 300_000))
+  long = sample_records([1, 2, 3]).map(each => Record { ..each, line: each.line + padding })
+  _ = add_pages([page_of([4], "a"), Page { records: long, next_cursor: "b" }])
+
+  expect add_pages([page_of([0, 1, 2, 3], none)]).scan.counts.late == 4
+  expect late_text() == as_lines(long) + sample_file([0])
+}
+
 type Number = Int where 0 <= it < 16
 data Delivery { numbers: List<Number>, restarts_first: Bool }
 

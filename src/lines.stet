@@ -55,3 +55,20 @@ pub proof fn line_is_record(records: [Record], start: Int, end: Int, key: Record
   earlier = records[..records.size - 1]
   if end <= file_of(earlier).size { line_is_record(earlier, start, end, key) }
 }
+
+// Reading on from the start of a record's line to the next newline gives that record.
+pub proof fn next_line(records: [Record], index: Int, line: [u8]) {
+  require all_read_back(records), 0 <= index <= records.size, not line.has('\n')
+  require appears_at(file_of(records), line + ['\n'], start_of(records, index))
+  claim index < records.size
+    and records[index].line.bytes == line
+    and start_of(records, index + 1) == start_of(records, index) + line.size + 1
+
+  prove index < records.size
+
+  own = records[index].line.bytes
+  prove file_of(records[..index + 1]) == file_of(records[..index]) + own + ['\n']
+  prove file_of(records) == file_of(records[..index + 1]) + file_of(records[index + 1..])
+  prove appears_at(file_of(records), own + ['\n'], start_of(records, index))
+  prove own.size == line.size
+}

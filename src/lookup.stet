@@ -38,7 +38,7 @@ pub fn last_key(file: io.File, size: Size) -> RecordKey? {
 
 // Returns the records whose keys aren't in the file.
 pub fn missing(file: io.File, size: Size, records: [Record]) -> List<Record> {
-  claim never uses files except [files.read]
+  claim never uses files except [io.File.read_exact]
   claim every written: List<Record> {
     if succeeds and has_sorted(file, size, written) {
       result == records.filter(wanted => not has_key(written, wanted.key))
