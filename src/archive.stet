@@ -47,7 +47,8 @@ data Found { output: List<u8>, late: List<u8> }
 
 // Whether the two files are exactly these records, and the checkpoint and `late_keys` agree.
 spec fn Archive.has_files(self, found: Found, model: Files) -> Bool {
-  @has_output(found.output, model.output)
+  @checkpoint.covers(model)
+    and @has_output(found.output, model.output)
     and has_lines(@late, found.late, model.late)
     and are_keys_of(@late_keys, model.late)
 }
@@ -56,15 +57,65 @@ spec fn are_keys_of(keys: Set<RecordKey>, records: [Record]) -> Bool {
   every key: RecordKey { keys.has(key) == has_key(records, key) }
 }
 
+fn output_path(folder: Path) -> Path { "{folder}/records.ndjson" }
+fn late_path(folder: Path) -> Path { "{folder}/late.ndjson" }
 fn checkpoint_path(folder: Path) -> Path { "{folder}/checkpoint.json" }
 
 // Starts an export in the folder, or takes up the one that's there. The lock on the output file
 // keeps other runs out until the Archive is dropped.
 pub fn Archive.open(folder: Path, source: Str) -> Archive {
   claim if succeeds { result.is_committed() and result.folder == folder }
+  claim if succeeds {
+    result.output.file.name == output_path(folder).display()
+      and result.late.file.name == late_path(folder).display()
+  }
+
+  // It carries on from the checkpoint that was saved, unless that covers no records.
+  claim if succeeds {
+    last load_checkpoint(folder) returned saved and result.checkpoint.resumes(saved, source)
+  }
+
+  claim if succeeds {
+    not load_checkpoint returned none or save_checkpoint(folder, result.checkpoint) returned _
+  }
+
+  // Even if it goes on to fail, it only cuts off what follows the checkpoint, and never replaces
+  // one.
+  claim never uses files except [
+    io.make_private_folders,
+    open_log,
+    load_checkpoint,
+    lookup.last_key,
+    read_keys,
+    save_checkpoint,
+    cut_back,
+  ]
+  claim before save_checkpoint { last load_checkpoint returned none }
+  claim before cut_back(log, size) {
+    last load_checkpoint returned saved and match saved {
+      some(was) => (log.file.name == output_path(folder).display() and size == was.records_size)
+        or (log.file.name == late_path(folder).display() and size == was.late_size)
+      none => log.size == 0
+    }
+  }
+
+  // So whatever a crash left after the records that the checkpoint covers, the files are now just
+  // those records, as they were when it was saved.
+  claim every found: Found {
+    every was: Files {
+      if succeeds
+          and result.checkpoint.covers(was)
+          and was.is_sound()
+          and file_of(was.output).is_prefix_of(found.output)
+          and file_of(was.late).is_prefix_of(found.late)
+          and io.holds(result.late.file.name, found.late) {
+        result.has_files(found, was)
+      }
+    }
+  }
 
   io.make_private_folders(folder)
-  var output = open_log("{folder}/records.ndjson"), late = open_log("{folder}/late.ndjson")
+  var output = open_log(output_path(folder)), late = open_log(late_path(folder))
   saved = load_checkpoint(folder)
   if saved is none and (output.size > 0 or late.size > 0) {
     fail error.other("{folder} has records but no checkpoint")
@@ -75,10 +126,7 @@ pub fn Archive.open(folder: Path, source: Str) -> Archive {
   late_keys = read_keys(late.file, checkpoint.late_size) else fail mismatch(late)
 
   if checkpoint.source != source {
-    if checkpoint.last_key is not none {
-      fail error.other("{folder} holds another service's records")
-    }
-
+    if not checkpoint.is_empty() { fail error.other("{folder} holds another service's records") }
     checkpoint = Checkpoint.empty(source)  // The first try may have had a mistyped address.
   }
 
@@ -98,7 +146,11 @@ fn open_log(path: Path) -> io.Appender {
 // Without the sync, a power cut could bring a torn end back after the export has finished. It's
 // needed even if there's nothing to cut, since an earlier run may have been killed just before it.
 fn cut_back(edit log: io.Appender, size: Size) {
-  claim if succeeds { is_synced_at(log, size) }
+  claim if succeeds {
+    is_synced_at(log, size) and log.file.name == old log.file.name
+  }
+
+  claim if succeeds and (old log.added).is_empty() { log.added.is_empty() }
 
   log.cut_to(size)
   log.sync()

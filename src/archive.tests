@@ -151,6 +151,13 @@ test "records aren't cut because the checkpoint is missing or damaged" {
   expect output_text() == sample_file([1, 2])
 }
 
+test "another service's late records aren't cut, even if its checkpoint has no last key" {
+  saved = add_pages([page_of([2], "a"), page_of([1], "b")])
+  save_checkpoint("out", Checkpoint { ..saved, last_key: none, records_size: 0 })
+  expect Archive.open("out", "elsewhere") fails error.Error(e) and "{e}".contains("another service")
+  expect late_text() == sample_file([1]) and output_text() == sample_file([2])
+}
+
 test "only one run has the folder at a time" {
   _first = Archive.open("out", source)
   expect add_pages([]) fails error.Error(e) and "{e}".contains("another export is using")

@@ -1,5 +1,7 @@
 // All that an export needs in order to carry on after its latest page.
 import json { Json }
+import ./files { Files }
+import ./lines { file_of }
 import ./record { RecordKey }
 import ./service { Page }
 
@@ -28,6 +30,26 @@ pub Checkpoint is Json { is_saved = true }
 
 pub fn Checkpoint.empty(source: Str) -> Checkpoint {
   Checkpoint { source, last_key: none, records_size: 0, late_size: 0, scan: Scan.new() }
+}
+
+pub fn Checkpoint.is_empty(self) -> Bool {
+  @last_key is none and @records_size == 0 and @late_size == 0
+}
+
+// Whether a run on this service may start here. It only starts afresh if nothing would be lost.
+pub spec fn Checkpoint.resumes(self, saved: Checkpoint?, source: Str) -> Bool {
+  match saved {
+    some(was) if was.source == source => self == was
+    some(was) => was.is_empty() and self == Checkpoint.empty(source)
+    none => self == Checkpoint.empty(source)
+  }
+}
+
+// Whether this is the checkpoint for files that have exactly these records.
+pub spec fn Checkpoint.covers(self, files: Files) -> Bool {
+  @last_key == files.last_key()
+    and @records_size == file_of(files.output).size
+    and @late_size == file_of(files.late).size
 }
 
 pub fn Scan.new() -> Scan {
