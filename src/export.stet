@@ -12,6 +12,24 @@ pub fn finish_scan(service: Service, edit archive: Archive) {
     after Service.fetch_page returned fetched { Archive.add_page(page: fetched) returned _ }
   }
 
+  // No page is passed over. A run begins at the saved cursor, goes on from each page to the next or
+  // back to the first, and only succeeds once it has added the last.
+  claim before Service.fetch_page(_, cursor) {
+    cursor is none
+      or (Service.fetch_page never called and cursor == old archive.checkpoint.scan.next_cursor)
+      or (last Service.fetch_page returned page and cursor == page.next_cursor)
+  }
+
+  claim before Archive.add_page(_, added) {
+    last Service.fetch_page returned page and added == page
+  }
+
+  claim if succeeds {
+    last Service.fetch_page returned page
+      and page.next_cursor is none
+      and Archive.add_page(page: page) returned _
+  }
+
   // A run only starts over once, or cursors that always expire would keep it going forever.
   follow_cursors(service, edit archive) catch CursorExpired(_) {
     io.print_error("audit-export: the cursor has expired, so the scan starts again")

@@ -86,3 +86,47 @@ proof fn stays_sound(was: Files, merged: Merged) {
   prove every each in now.late { not has_key(now.output, each.key) }
   prove every each in now.late { not is_above(each.key, now.last_key()) }
 }
+
+// Say that the service has the records `all`, and the output has the first `count` of them. Any
+// page of them that leaves no gap gives a longer start of `all`, and nothing late. So it makes no
+// difference where a run was stopped, or how much the next one repeats: the last page gives `all`.
+pub proof fn pages_give_one_file(all: [Record], count: Int, start: Int, end: Int) {
+  require is_increasing(all), 0 <= start <= count <= all.size, start <= end <= all.size
+  claim if merge(all[..count].last()?.key, all[start..end]) returns merged {
+    now = Files { output: all[..count], late: [] }.after(merged)
+    now.output == all[..max(count, end)] and now.late.is_empty()
+  }
+
+  if merge(all[..count].last()?.key, all[start..end]) returns merged {
+    prove every i in 0..all.size {
+      every j in i + 1..all.size { all[i].key < all[j].key }
+    }
+
+    fresh = all[count..max(count, end)]
+    prove every each in merged.kept { fresh.has(each) }
+    prove every i in count..end {
+      all[start..end][i - start] == all[i] and has_key(merged.kept, all[i].key)
+    }
+
+    prove every each in fresh { merged.kept.has(each) }
+    one_order(merged.kept, fresh)
+    prove all[..count] + merged.kept == all[..max(count, end)]
+    prove every each in merged.dropped { has_key(all[..count] + merged.kept, each.key) }
+  }
+}
+
+// There's only one way to put the same records in strictly increasing order.
+proof fn one_order(a: [Record], b: [Record]) {
+  require is_increasing(a), is_increasing(b)
+  require every each in a { b.has(each) }, every each in b { a.has(each) }
+  claim a == b
+  decreases a.size
+
+  if a.size > 0 {
+    prove b.has(a[a.size - 1]) and a.has(b[b.size - 1])
+    prove every i in 0..a.size - 1 { a[i].key < a[a.size - 1].key }
+    prove every i in 0..b.size - 1 { b[i].key < b[b.size - 1].key }
+    prove a[a.size - 1] == b[b.size - 1]
+    one_order(a[..a.size - 1], b[..b.size - 1])
+  }
+}

@@ -3,7 +3,7 @@ import json
 import tasks
 import server/scenarios {
   Behavior, CommandResult, FakeResponse, PeerRequest, Peers, peer_address, read_file, run_command,
-  set_peer, set_peer_behavior,
+  set_peer, set_peer_behavior, write_file,
 }
 import ./record { RecordKey }
 import ./samples { sample_file, sample_line, sample_page }
@@ -164,9 +164,12 @@ fn gaps_between(times: [Moment]) -> List<Duration> {
 
 // ## Failures
 
+fn saved_checkpoint() -> checkpoint.Checkpoint? {
+  json.decode<checkpoint.Checkpoint>(try read_file("out/checkpoint.json"))
+}
+
 fn expect_checkpoint_is_in_file() {
-  saved = read_file("out/checkpoint.json") else return
-  key = json.decode<checkpoint.Checkpoint>(saved).last_key else return
+  key = saved_checkpoint()?.last_key else return
   contents = scenarios.read_file_bytes("out/records.ndjson") else []
   expect contents.split('\n').any(line => RecordKey.of_line(line) == key)
 }
@@ -195,6 +198,28 @@ test "whatever interrupts an export of shifting pages, each record ends up in on
     files = (output_text(), late_text())
     expect files == (sample_file([10, 20, 30, 40, 50, 60]), sample_file([25, 5]))
       or files == (sample_file([5, 10, 20, 25, 30, 40, 50, 60]), "")
+  })
+}
+
+test "whatever interrupts the recovery from a crash, the next run gives the same files" {
+  with_service([10, 20, 30, 40, 50], () => {
+    Peers.arrivals = [[5, 25]]
+    Peers.refusals = [(6, 403)]
+    expect run_export().exit_code == 1
+
+    // The crash left a record that no checkpoint covers, and a torn end in each file.
+    write_file("out/records.ndjson", sample_file([10, 20, 30, 40, 50]) + `{"time":"20`)
+    write_file("out/late.ndjson", sample_file([25]) + `{"ti`)
+    recovery = simulate(() => run_export())
+    expect_checkpoint_is_in_file()
+
+    // If that run saved its last page, the next one is a rescan, which finds 5.
+    has_finished = saved_checkpoint()?.scan.next_cursor is none
+    expect has_finished or recovery.exit_code != 0
+    expect run_export().exit_code == 0
+    scenarios.power_loss()
+    expect output_text() == sample_file([10, 20, 30, 40, 50])
+    expect late_text() == sample_file(if has_finished { [25, 5] } else { [25] })
   })
 }
 
