@@ -384,6 +384,14 @@ fn append(edit log: io.Appender, records: [Record]) {
 fn load_checkpoint(folder: Path) -> Checkpoint? {
   // It returns what the file says, and none only if there's no file.
   claim before io.read(path, _) { path == checkpoint_path(folder) }
+  claim every saved: Checkpoint {
+    every io.read(_, _) returned text {
+      if json.means_as_saved(json.unmarked(text), saved) and is_utf8(json.unmarked(text)) {
+        succeeds and result == saved
+      }
+    }
+  }
+
   claim if succeeds {
     match result {
       some(checkpoint) => any io.read(_, _) returned text {

@@ -1,6 +1,7 @@
 import client
 import fake_net
 import test_peers { Step, response_steps, with_peers }
+import time
 import ./samples { sample_page, sample_records }
 
 with fake_net, Http = client.new_pool(quiet: true)
@@ -100,4 +101,48 @@ test "a malformed page is refused, and isn't taken for the last" {
     `{"records":[{"id":"a"}],"next_cursor":null}`,
   )
   expect parse_page(body) fails json.Error { .. }
+}
+
+// The proofs about the files take this as a condition, which they call `reads_back`.
+fn expect_reads_back(source: Str) {
+  [sent] = parse_page(`{"next_cursor": null, "records": [` + source + "]}").records
+    else panic("the page has one record")
+  expect not sent.line.has('\n') and record.RecordKey.of_line(sent.line) == sent.key
+}
+
+test "any record in a page is one line that gives its key back" (
+  nanos: Int,
+  id: Text,
+  detail: json.Sample,
+) {
+  when = time.Timestamp.from_nanos(nanos)
+  source = json.object().put("detail", detail.tree()).put("id", id).put("time", when).finish()
+  expect_reads_back(json.pretty(source))
+}
+
+test "so is one with an odd time or id, or a name twice" {
+  when = each(
+    "0000-01-01T00:00:00Z",
+    "9999-12-31T23:59:59.999999999Z",
+    "2027-01-01T00:00:00.1234567899-23:59",
+    "2016-12-31T23:59:60Z",
+  )
+  id = each(
+    `""`,
+    `"a\nb\r"`,
+    `"\u0000\u2028"`,
+    `"\ud83d\ude00"`,
+    `"\ud800"`,
+    `"a", "id": "b"`,
+    `"a", "\u0069d": "b"`,
+  )
+  expect_reads_back("\{\"time\": \"{when}\",\r\n\"id\": {id}\}")
+}
+
+// A record is two levels deeper in a page than on its own line, so the parser's limit on depth
+// falls at a different place in each.
+test "so is one that nests to any depth" {
+  depth = each(0..300)
+  nested = "[\n".repeat(depth) + `"\n"` + "\n]".repeat(depth)
+  expect_reads_back(`{"deep": ` + nested + `, "id": "a", "time": "2027-01-01T00:00:00Z"}`)
 }
