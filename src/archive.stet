@@ -304,12 +304,6 @@ pub fn Archive.add_page(edit self, page: Page) {
 
   // This comes second, so that a key which the page has twice is found in the output file.
   unwritten = lookup.missing(@output.file, @output.size, merged.dropped)
-  prove every was: Files {
-    output = was.output + merged.kept
-    if lookup.has_sorted(@output.file, @output.size, output) {
-      unwritten == merged.dropped.filter(each => not has_key(output, each.key))
-    }
-  }
 
   spec old_keys = @late_keys
   late = first_sightings(edit @late_keys, unwritten)

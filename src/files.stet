@@ -63,6 +63,7 @@ pub proof fn takes_any_page(was: Files, page: [Record]) {
   if merge(was.last_key(), page) returns merged { stays_sound(was, merged) }
 }
 
+// The late keys are all behind the last key, so no record that's kept later can have one of them.
 proof fn stays_sound(was: Files, merged: Merged) {
   require was.is_sound(),
     is_increasing(merged.kept),
@@ -76,15 +77,9 @@ proof fn stays_sound(was: Files, merged: Merged) {
   claim was.after(merged).is_sound()
 
   now = was.after(merged)
-  prove is_increasing(now.output)
-  prove all_read_back(now.output)
-  prove all_read_back(now.late)
   prove every each in now.late {
     not is_above(each.key, was.last_key()) and not has_key(was.output, each.key)
   }
-
-  prove every each in now.late { not has_key(now.output, each.key) }
-  prove every each in now.late { not is_above(each.key, now.last_key()) }
 }
 
 // Say that the service has the records `all`, and the output has the first `count` of them. Any
@@ -102,15 +97,7 @@ pub proof fn pages_give_one_file(all: [Record], count: Int, start: Int, end: Int
       every j in i + 1..all.size { all[i].key < all[j].key }
     }
 
-    fresh = all[count..max(count, end)]
-    prove every each in merged.kept { fresh.has(each) }
-    prove every i in count..end {
-      all[start..end][i - start] == all[i] and has_key(merged.kept, all[i].key)
-    }
-
-    prove every each in fresh { merged.kept.has(each) }
-    one_order(merged.kept, fresh)
-    prove all[..count] + merged.kept == all[..max(count, end)]
+    one_order(merged.kept, all[count..max(count, end)])
     prove every each in merged.dropped { has_key(all[..count] + merged.kept, each.key) }
   }
 }
@@ -123,10 +110,8 @@ proof fn one_order(a: [Record], b: [Record]) {
   decreases a.size
 
   if a.size > 0 {
-    prove b.has(a[a.size - 1]) and a.has(b[b.size - 1])
     prove every i in 0..a.size - 1 { a[i].key < a[a.size - 1].key }
     prove every i in 0..b.size - 1 { b[i].key < b[b.size - 1].key }
-    prove a[a.size - 1] == b[b.size - 1]
     one_order(a[..a.size - 1], b[..b.size - 1])
   }
 }

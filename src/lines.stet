@@ -64,11 +64,7 @@ pub proof fn next_line(records: [Record], index: Int, line: [u8]) {
     and records[index].line.bytes == line
     and start_of(records, index + 1) == start_of(records, index) + line.size + 1
 
-  prove index < records.size
-
   own = records[index].line.bytes
   prove file_of(records[..index + 1]) == file_of(records[..index]) + own + ['\n']
   prove file_of(records) == file_of(records[..index + 1]) + file_of(records[index + 1..])
-  prove appears_at(file_of(records), own + ['\n'], start_of(records, index))
-  prove own.size == line.size
 }
