@@ -4,7 +4,7 @@ import error
 import io
 import json
 import ./checkpoint { Checkpoint, Counts, Scan }
-import ./files { Files, with_new_keys }
+import ./model { Files, with_new_keys }
 import ./lines { all_read_back, as_lines, file_of, start_of }
 import ./lookup
 import ./merge { is_increasing, merge }
@@ -18,6 +18,11 @@ pub type Archive {
   late_keys: Set<RecordKey>,  // The late file is in order of discovery, so it can't be searched.
   pub readonly checkpoint: Checkpoint,
 }
+  // Only adding a page changes what it knows of the files.
+  claim every method except [add_page] {
+    identical(@late_keys, old @late_keys)
+      and @checkpoint == Checkpoint { ..old @checkpoint, scan: @checkpoint.scan }
+  }
 
 // Whether the checkpoint covers all of both files, and they're on the disk. It's false of an
 // Archive whose `add_page` has failed.
@@ -46,11 +51,11 @@ spec fn Archive.has_output(self, found: [u8], records: [Record]) -> Bool {
 data Found { output: List<u8>, late: List<u8> }
 
 // Whether the two files are exactly these records, and the checkpoint and `late_keys` agree.
-spec fn Archive.has_files(self, found: Found, model: Files) -> Bool {
-  @checkpoint.covers(model)
-    and @has_output(found.output, model.output)
-    and has_lines(@late, found.late, model.late)
-    and are_keys_of(@late_keys, model.late)
+spec fn Archive.has_files(self, found: Found, files: Files) -> Bool {
+  @checkpoint.covers(files)
+    and @has_output(found.output, files.output)
+    and has_lines(@late, found.late, files.late)
+    and are_keys_of(@late_keys, files.late)
 }
 
 spec fn are_keys_of(keys: Set<RecordKey>, records: [Record]) -> Bool {
@@ -82,11 +87,9 @@ pub fn Archive.open(folder: Path, source: Str) -> Archive {
   // Even if it goes on to fail, it only cuts off what follows the checkpoint, and never replaces
   // one.
   claim never uses files except [
+    files.read,
     io.make_private_folders,
-    open_log,
-    load_checkpoint,
-    lookup.last_key,
-    read_keys,
+    io.open_appender,
     save_checkpoint,
     cut_back,
   ]
@@ -146,6 +149,8 @@ fn open_log(path: Path) -> io.Appender {
 // Without the sync, a power cut could bring a torn end back after the export has finished. It's
 // needed even if there's nothing to cut, since an earlier run may have been killed just before it.
 fn cut_back(edit log: io.Appender, size: Size) {
+  claim never uses files except [io.Appender.cut_to, io.Appender.sync]
+  claim before io.Appender.cut_to(_, to) { to == size }
   claim if succeeds {
     is_synced_at(log, size) and log.file.name == old log.file.name
   }
@@ -250,12 +255,14 @@ pub fn Archive.add_page(edit self, page: Page) {
 
   // The checkpoint only moves to a key whose record has been written to the output file and synced.
   claim before save_checkpoint(_, next) {
-    next.last_key == old @checkpoint.last_key or any append(log, records) returned _ {
-      log.file.name == old @output.file.name
-        and next.records_size == log.size
-        and records.last() is some(newest)
-        and next.last_key == newest.key
-    }
+    (next.last_key == old @checkpoint.last_key
+        and next.records_size == old @checkpoint.records_size)
+      or any append(log, records) returned _ {
+        log.file.name == old @output.file.name
+          and next.records_size == log.size
+          and records.last() is some(newest)
+          and next.last_key == newest.key
+      }
   }
 
   // It never moves back, and a page that has been added has had its checkpoint saved.
@@ -265,6 +272,7 @@ pub fn Archive.add_page(edit self, page: Page) {
 
   claim if succeeds { save_checkpoint(checkpoint: @checkpoint) returned _ }
   claim @folder == old @folder and @checkpoint.source == old @checkpoint.source
+  claim @output.file.name == old @output.file.name and @late.file.name == old @late.file.name
   claim if succeeds { @checkpoint.scan.next_cursor == page.next_cursor }
 
   // The whole output file stays in order. It gains the records that the merge kept, and no others.
@@ -297,7 +305,7 @@ pub fn Archive.add_page(edit self, page: Page) {
       was.after(merged).has_taken(was, page.records)
     }
   } by {
-    files.takes_any_page(was, page.records)
+    model.takes_any_page(was, page.records)
   }
 
   append(edit @output, merged.kept)

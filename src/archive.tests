@@ -31,6 +31,25 @@ test "a later run carries on from the checkpoint" {
   expect checkpoint.scan.counts.summary() == "kept 4, dropped 3, late 0"
 }
 
+test "a folder that an earlier version left is taken up where it stopped" {
+  io.make_private_folders("out")
+  io.save("out/records.ndjson", sample_file([2, 4, 5]))
+  io.save("out/late.ndjson", sample_file([1]))
+  key = `{"time":"2027-01-15T08:00:01Z","id":"r1"}`
+  io.save(
+    "out/checkpoint.json",
+    """
+      \{"source":"fingerprint","last_key":{key},
+      "records_size":{sample_file([2, 4]).size},"late_size":{sample_file([1]).size},
+      "scan":\{"next_cursor":"b","furthest_key":{key},"has_shifted":true,
+      "counts":\{"kept":2,"dropped":1,"late":1}}}
+      """,
+  )
+
+  expect add_pages([page_of([1, 6], none)]).scan.counts == Counts { kept: 3, dropped: 2, late: 1 }
+  expect output_text() == sample_file([2, 4, 6]) and late_text() == sample_file([1])
+}
+
 test "a shift is remembered until its scan is over, even across runs" {
   expect not add_pages([page_of([1, 2], "a"), page_of([], "b")]).scan.has_shifted
   expect add_pages([page_of([2, 3], "c")]).scan.has_shifted

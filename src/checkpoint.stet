@@ -1,6 +1,6 @@
 // All that an export needs in order to carry on after its latest page.
 import json { Json }
-import ./files { Files }
+import ./model { Files }
 import ./lines { file_of }
 import ./record { RecordKey }
 import ./service { Page }
