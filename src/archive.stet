@@ -4,11 +4,13 @@ import error
 import io
 import json
 import ./checkpoint { Checkpoint, Counts, Scan }
-import ./model { Files, with_new_keys }
-import ./lines { all_read_back, as_lines, file_of, start_of }
+import ./key_set { are_keys_of, first_sightings, read_keys }
+import ./lines { all_read_back, file_of }
 import ./lookup
 import ./merge { is_increasing, merge }
-import ./record { Record, RecordKey, has_key }
+import ./model { Files }
+import ./record { Record, RecordKey }
+import ./record_log { append, cut_back, has_lines, is_synced_at, open_log }
 import ./service { Page }
 
 pub type Archive {
@@ -23,44 +25,6 @@ pub type Archive {
     identical(@late_keys, old @late_keys)
       and @checkpoint == Checkpoint { ..old @checkpoint, scan: @checkpoint.scan }
   }
-
-// Whether the checkpoint covers all of both files, and they're on the disk. It's false of an
-// Archive whose `add_page` has failed.
-pub spec fn Archive.is_committed(self) -> Bool {
-  is_synced_at(@output, @checkpoint.records_size) and is_synced_at(@late, @checkpoint.late_size)
-}
-
-spec fn is_synced_at(log: io.Appender, size: Int) -> Bool {
-  log.size == size and log.synced_size == size
-}
-
-// Whether the file now holds exactly these records, if it held `found` when it was opened.
-spec fn has_lines(log: io.Appender, found: [u8], records: [Record]) -> Bool {
-  log.contents(found) == file_of(records) and log.size == file_of(records).size
-}
-
-// Whether the output file is these records, in order, and the checkpoint is at the end of them.
-spec fn Archive.has_output(self, found: [u8], records: [Record]) -> Bool {
-  has_lines(@output, found, records)
-    and is_increasing(records)
-    and @checkpoint.last_key == records.last()?.key
-    and @checkpoint.records_size == @output.size
-}
-
-// What the two files held when they were opened.
-data Found { output: List<u8>, late: List<u8> }
-
-// Whether the two files are exactly these records, and the checkpoint and `late_keys` agree.
-spec fn Archive.has_files(self, found: Found, files: Files) -> Bool {
-  @checkpoint.covers(files)
-    and @has_output(found.output, files.output)
-    and has_lines(@late, found.late, files.late)
-    and are_keys_of(@late_keys, files.late)
-}
-
-spec fn are_keys_of(keys: Set<RecordKey>, records: [Record]) -> Bool {
-  every key: RecordKey { keys.has(key) == has_key(records, key) }
-}
 
 fn output_path(folder: Path) -> Path { "{folder}/records.ndjson" }
 fn late_path(folder: Path) -> Path { "{folder}/late.ndjson" }
@@ -140,91 +104,9 @@ pub fn Archive.open(folder: Path, source: Str) -> Archive {
   Archive { folder, output, late, late_keys, checkpoint }
 }
 
-fn open_log(path: Path) -> io.Appender {
-  io.open_appender(path, wait: 0s) catch io.Error { reason: :busy, .. } {
-    fail error.other("another export is using {path}")
-  }
-}
-
-// Without the sync, a power cut could bring a torn end back after the export has finished. It's
-// needed even if there's nothing to cut, since an earlier run may have been killed just before it.
-fn cut_back(edit log: io.Appender, size: Size) {
-  claim never uses files except [io.Appender.cut_to, io.Appender.sync]
-  claim before io.Appender.cut_to(_, to) { to == size }
-  claim if succeeds {
-    is_synced_at(log, size) and log.file.name == old log.file.name
-  }
-
-  claim if succeeds and (old log.added).is_empty() { log.added.is_empty() }
-
-  log.cut_to(size)
-  log.sync()
-}
-
 fn is_in_file(checkpoint: Checkpoint, output: io.Appender) -> Bool {
   checkpoint.records_size <= output.size
     and lookup.last_key(output.file, checkpoint.records_size) == checkpoint.last_key
-}
-
-// Returns the keys in the file's first `size` bytes, or none unless those are whole records.
-fn read_keys(file: io.File, size: Size) -> Set<RecordKey>? {
-  claim every found: List<u8> {
-    every written: List<Record> {
-      if succeeds and result is some(keys) and begins_with(file, found, size, written) {
-        are_keys_of(keys, written)
-      }
-    }
-  }
-
-  var keys = Set<RecordKey>(), reader = file.reader(max_bytes: size), searched = 0
-  spec var count = 0
-
-  // When a line isn't all in the buffer, twice as much is asked for, so a long one takes few
-  // passes.
-  while reader.fill(2 * searched + 1) > searched {
-    invariant reader.name == file.name and reader.end == size and count >= 0 and searched >= 0
-    invariant every found: List<u8> {
-      every written: List<Record> {
-        if begins_with(file, found, size, written) {
-          count <= written.size
-            and reader.position() == start_of(written, count)
-            and are_keys_of(keys, written[..count])
-        }
-      }
-    }
-
-    (line, rest) = reader.buffered().cut('\n')
-    searched = line.size
-    if rest is none { continue }
-
-    key = try RecordKey.of_line(line)
-    prove every found: List<u8> {
-      every written: List<Record> {
-        if begins_with(file, found, size, written) {
-          count < written.size
-            and written[count].key == key
-            and start_of(written, count + 1) == reader.position() + line.size + 1
-        }
-      }
-    } by {
-      lines.next_line(written, count, line)
-    }
-
-    _ = keys.add(key)
-    reader.skip(searched + 1)
-    searched = 0
-    spec count += 1
-  }
-
-  if reader.position() == size { keys } else { none }
-}
-
-// Whether the file holds `found`, whose first `size` bytes are these records.
-spec fn begins_with(file: io.File, found: [u8], size: Size, written: [Record]) -> Bool {
-  io.holds(file.name, found)
-    and file_of(written).is_prefix_of(found)
-    and size == file_of(written).size
-    and all_read_back(written)
 }
 
 fn mismatch(log: io.Appender) -> error.Error {
@@ -337,52 +219,6 @@ pub fn Archive.add_page(edit self, page: Page) {
   @checkpoint = next
 }
 
-// Whether a call of `append` has left the named file at this size, with all of it on the disk.
-spec fn has_appended(name: Str, size: Int) -> Bool {
-  any append(log, _) returned _ { log.file.name == name and is_synced_at(log, size) }
-}
-
-// Returns the records whose keys haven't been seen, and marks those keys as seen.
-fn first_sightings(edit seen: Set<RecordKey>, records: [Record]) -> List<Record> {
-  claim every was: Files {
-    if are_keys_of(old seen, was.late) {
-      was.late + result == with_new_keys(was.late, records) and are_keys_of(seen, was.late + result)
-    }
-  }
-
-  var fresh = List<Record>()
-  for at, sighted in records {
-    invariant every was: Files {
-      if are_keys_of(old seen, was.late) {
-        was.late + fresh == with_new_keys(was.late, records[..at])
-          and are_keys_of(seen, was.late + fresh)
-      }
-    }
-
-    if seen.add(sighted.key) { fresh.push(sighted) }
-  }
-
-  fresh
-}
-
-fn append(edit log: io.Appender, records: [Record]) {
-  // It adds the records and nothing else, and they're on the disk when it returns.
-  claim never uses files except [io.Appender.add, io.Appender.sync]
-  claim log.file.name == old log.file.name
-  claim if succeeds {
-    log.added == old log.added + file_of(records)
-      and log.size == old log.size + file_of(records).size
-  }
-
-  claim if succeeds and (not records.is_empty() or old log.synced_size == old log.size) {
-    log.synced_size == log.size
-  }
-
-  if records.is_empty() { return }
-  log.add(as_lines(records))
-  log.sync()
-}
-
 fn load_checkpoint(folder: Path) -> Checkpoint? {
   // It returns what the file says, and none only if there's no file.
   claim before io.read(path, _) { path == checkpoint_path(folder) }
@@ -418,4 +254,36 @@ fn save_checkpoint(folder: Path, checkpoint: Checkpoint) {
   claim if succeeds { io.save returned _ }
 
   io.save(checkpoint_path(folder), "{json.encode(checkpoint)}\n")
+}
+
+// ## Terms for the claims
+
+// Whether the checkpoint covers all of both files, and they're on the disk. It's false of an
+// Archive whose `add_page` has failed.
+pub spec fn Archive.is_committed(self) -> Bool {
+  is_synced_at(@output, @checkpoint.records_size) and is_synced_at(@late, @checkpoint.late_size)
+}
+
+// Whether a call of `append` has left the named file at this size, with all of it on the disk.
+spec fn has_appended(name: Str, size: Int) -> Bool {
+  any append(log, _) returned _ { log.file.name == name and is_synced_at(log, size) }
+}
+
+// Whether the output file is these records, in order, and the checkpoint is at the end of them.
+spec fn Archive.has_output(self, found: [u8], records: [Record]) -> Bool {
+  has_lines(@output, found, records)
+    and is_increasing(records)
+    and @checkpoint.last_key == records.last()?.key
+    and @checkpoint.records_size == @output.size
+}
+
+// What the two files held when they were opened.
+data Found { output: List<u8>, late: List<u8> }
+
+// Whether the two files are exactly these records, and the checkpoint and `late_keys` agree.
+spec fn Archive.has_files(self, found: Found, files: Files) -> Bool {
+  @checkpoint.covers(files)
+    and @has_output(found.output, files.output)
+    and has_lines(@late, found.late, files.late)
+    and are_keys_of(@late_keys, files.late)
 }

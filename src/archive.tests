@@ -1,5 +1,6 @@
 import file_details
 import system { FakeDisk }
+import ./lines { as_lines }
 import ./samples { sample_file, sample_key, sample_records }
 
 with Fs, Disk, FileInfo, FileControl = FakeDisk.new()
