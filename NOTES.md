@@ -5,6 +5,7 @@
 - **Does every record with an earlier key go to the late file?** A repeat has an earlier key too, and SPEC.md says to drop it. So a record is late only if neither file has its key yet.
 - **Who does the later rescan?** Running a finished export again does it. Late records stay in the late file, since the output file is only ever added to.
 - **Can the service delete or change a record?** SPEC.md only has insertions, so it's assumed not to. A deletion behind the reader could make it skip a record with no warning, which a rescan would find. A changed record with a known key is dropped as a repeat.
+- **Does the rate hold across runs?** SPEC.md doesn't say. Each run counts only its own requests, and makes its first at once, so a loop that restarts the command with no pause can go over the rate.
 
 ## Rules that must always hold
 1. Keys in the output file are strictly increasing, so no record is there twice.
@@ -27,6 +28,6 @@
 - Requests are spaced evenly, and retries count toward the rate. Each run counts only its own.
 - The token is only sent over https, or to the same machine.
 - A second run on a folder that's in use is refused at once.
-- A folder is refused, and its records are left alone, if they have no checkpoint, don't match it, or came from another AUDIT_URL. Whatever follows the checkpointed part of either file is cut off.
+- A folder is refused, and its records are left alone, if they have no checkpoint, don't match it, or came from another AUDIT_URL. Whatever follows the checkpointed part of either file is cut off, and stays off after a power cut.
 - A folder that the program creates can only be read by its owner.
 - Memory grows with the page size, the number of late records and the cursors that a run has followed, and not with the output file.
