@@ -110,8 +110,9 @@ proof fn one_order(a: [Record], b: [Record]) {
   decreases a.size
 
   if a.size > 0 {
+    // Each list ends with its highest key, so they end with the same record.
     prove every i in 0..a.size - 1 { a[i].key < a[a.size - 1].key }
-    prove every i in 0..b.size - 1 { b[i].key < b[b.size - 1].key }
+      and every i in 0..b.size - 1 { b[i].key < b[b.size - 1].key }
     one_order(a[..a.size - 1], b[..b.size - 1])
   }
 }
