@@ -120,6 +120,24 @@ test "running a finished export again adds the new records" {
   })
 }
 
+// Exports these lines as one page and then rescans them, and expects to get just those lines.
+fn expect_all_kept(lines: [Text]) {
+  with_service([], () => {
+    body = json.object().raw_list("records", lines).raw("next_cursor", "null").finish()
+    set_peer_behavior("audit", Behavior { body })
+    expect run_export() == CommandResult { stdout: "kept {lines.size}, dropped 0, late 0\n" }
+    expect run_export() == CommandResult { stdout: "kept 0, dropped {lines.size}, late 0\n" }
+    expect output_text() == lines.join("\n") + "\n"
+  })
+}
+
+test "ids that differ only in half a surrogate pair are different records" {
+  expect_all_kept([
+    `{"time":"2027-01-07T00:00:00Z","id":"a\ud83d"}`,
+    `{"time":"2027-01-07T00:00:00Z","id":"a\ud83e"}`,
+  ])
+}
+
 type Number = Int where 0 <= it < 30
 type Batches = List<List<Number>> where it.size <= 6
 
