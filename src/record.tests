@@ -16,6 +16,38 @@ test "times are compared as instants, however they're spelled" {
   expect key_at("2027-01-01T01:00:00+02:00", "a") < key_at("2027-01-01T00:00:00Z", "a")
 }
 
+// A JSON string is a list of UTF-16 units, and each can be spelled in more than one way.
+table Piece      | spelling: Str | units: Str {
+  letter         | `a`           | "0061"
+  escaped_letter | `\u0061`      | "0061"
+  backslash      | `\\`          | "005c"
+  high_half      | `\ud83d`      | "d83d"
+  capital_high   | `\uD83D`      | "d83d"
+  other_high     | `\ud83e`      | "d83e"
+  low_half       | `\ude00`      | "de00"
+  emoji          | `😀`          | "d83dde00"
+  replacement    | `\ufffd`      | "fffd"
+}
+
+fn key_with_id(id: [Piece]) -> RecordKey {
+  spelled = id.map(piece => piece.spelling).join("")
+  read_record(`{"time":"2027-01-01T00:00:00Z","id":"` + spelled + `"}`).key
+}
+
+fn units_of(id: [Piece]) -> Text { id.map(piece => piece.units).join("") }
+
+// If two ids shared a key, a record would be lost. If one id had two, it would be written twice.
+test "two ids give one key only if they're the same, however they're spelled" (
+  start: List<Piece>,
+  end: List<Piece>,
+) {
+  ids = Piece.all.map(piece => start + [piece] + end) + [start + [:high_half, :low_half] + end]
+  keyed = ids.map(id => (key_with_id(id), units_of(id)))
+  for (key, units) in keyed {
+    expect keyed.all(other => (other.0 == key) == (other.1 == units))
+  }
+}
+
 test "a record is put on one line, with nothing lost" {
   source = "\{\n  "
     + `"id": "a", "time": "2027-01-01T02:00:00+02:00", "note": "one\ntwo",`
