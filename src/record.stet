@@ -3,7 +3,15 @@ import json { Json }
 import time
 
 // Keys are ordered by time, and then by the bytes of the id.
-pub data RecordKey is Json { time: time.Timestamp, id: Text }
+pub data RecordKey is Json {
+  time: time.Timestamp,
+  id: Text,
+
+  // Half a surrogate pair is U+FFFD in `id`. So an id that has one is here too, as JSON, which
+  // tells it from the others that read the same.
+  escaped_id: Text = "",
+}
+
 pub RecordKey is Ordered
 
 // `line` is the whole record, as JSON on one line.
@@ -37,5 +45,10 @@ pub fn RecordKey.of_line(line: [u8]) -> RecordKey? {
 }
 
 fn RecordKey.from_json(node: json.Node) -> RecordKey {
-  RecordKey { time: node.at("time").decode<time.Timestamp>(), id: node.at("id").text() }
+  escaped_id = node.at("id").json()
+  RecordKey {
+    time: node.at("time").decode<time.Timestamp>(),
+    id: node.at("id").text(),
+    escaped_id: if json.has_lone_surrogate(escaped_id) { escaped_id } else { "" },
+  }
 }
