@@ -138,6 +138,14 @@ test "ids that differ only in half a surrogate pair are different records" {
   ])
 }
 
+test "a leap second's records come before those of the next second" {
+  expect_all_kept([
+    `{"time":"2016-12-31T23:59:60.5Z","id":"a"}`,
+    `{"time":"2017-01-01T00:00:00.2Z","id":"b"}`,
+    `{"time":"2017-01-01T00:00:00.5Z","id":"a"}`,
+  ])
+}
+
 type Number = Int where 0 <= it < 30
 type Batches = List<List<Number>> where it.size <= 6
 
