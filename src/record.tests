@@ -16,6 +16,31 @@ test "times are compared as instants, however they're spelled" {
   expect key_at("2027-01-01T01:00:00+02:00", "a") < key_at("2027-01-01T00:00:00Z", "a")
 }
 
+// The seconds around the leap second that ended 2016, in order, each in two time zones.
+const seconds: List<(Text, Text)> = [
+  ("2016-12-31T23:59:58", "2017-01-01T05:29:58"),
+  ("2016-12-31T23:59:59", "2017-01-01T05:29:59"),
+  ("2016-12-31T23:59:60", "2017-01-01T05:29:60"),
+  ("2017-01-01T00:00:00", "2017-01-01T05:30:00"),
+  ("2017-01-01T00:00:01", "2017-01-01T05:30:01"),
+]
+
+type Nanos = Int where 0 <= it < 1_000_000_000
+
+test "any times give keys in their own order, whatever the ids" (drawn: Nanos) {
+  var keys = List<RecordKey>()
+  for (utc, local) in seconds {
+    for nanos in Set.of([0, Int(drawn), 999_999_999]).keys().sorted() {
+      for id in ["a", "b"] {
+        key = key_at("{utc}.{nanos.zero_pad(9)}Z", id)
+        expect key == key_at("{local}.{nanos.zero_pad(9)}+05:30", id)
+        expect keys.all(earlier => earlier < key)
+        keys.push(key)
+      }
+    }
+  }
+}
+
 // A JSON string is a list of UTF-16 units, and each can be spelled in more than one way.
 table Piece      | spelling: Str | units: Str {
   letter         | `a`           | "0061"
