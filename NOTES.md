@@ -17,7 +17,7 @@
 7. Requests stay under the service's stated rate.
 
 ## Other rules
-- Times are compared as instants, to the nanosecond, and ids by their bytes. Half a surrogate pair sorts as U+FFFD, but ids that differ only there are different records.
+- Times are compared as instants, to the nanosecond and with leap seconds in their place, and ids by their bytes. Half a surrogate pair sorts as U+FFFD, but ids that differ only there are different records.
 - A page that's out of order is sorted. If it has a key twice, the first is kept and the rest are dropped.
 - A record is written with its fields, their order and its numbers as they came. Whitespace is removed, and a string's escapes may be spelled differently.
 - A page with a malformed record, or with no `next_cursor` field, stops the run, and none of it is written. So does a cursor that the run has already followed.
