@@ -99,6 +99,8 @@ test "a malformed page is refused, and isn't taken for the last" {
     `{"records":[],"next_cursor":""}`,
     `{"records":[],"next_cursor":7}`,
     `{"records":[{"id":"a"}],"next_cursor":null}`,
+    `{"records":[{"id":"a","time":"2027-01-01T00:00:00Z"}],"records":[],"next_cursor":null}`,
+    `{"records":[],"next_cursor":"a","next_cursor":null}`,
   )
   expect parse_page(body) fails json.Error { .. }
 }
