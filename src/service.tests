@@ -2,7 +2,7 @@ import client
 import fake_net
 import test_peers { Step, response_steps, with_peers }
 import time
-import ./samples { sample_page, sample_records }
+import ./samples { sample_line, sample_page, sample_records }
 
 with fake_net, Http = client.new_pool(quiet: true)
 
@@ -103,6 +103,35 @@ test "a malformed page is refused, and isn't taken for the last" {
     `{"records":[],"next_cursor":"a","next_cursor":null}`,
   )
   expect parse_page(body) fails json.Error { .. }
+}
+
+type Field = records(u8) | cursor(u8?) | other
+
+test "a page is read if it has its records and its cursor once each, and none is passed over" (
+  extra: List<Field>,
+  number: u8,
+  cursor: u8?,
+) {
+  // Each start of the list is tried, so that good pages are as common as bad ones.
+  for size in 0..=extra.size {
+    fields = extra[..size] + [:cursor(cursor), :records(number)]
+    body = "\{" + fields.map(field => field_json(field)).join(",") + "}"
+    if extra[..size].all(field => field is :other) {
+      expect parse_page(body)
+        == Page { records: sample_records([number]), next_cursor: cursor.map(n => "{n}") }
+    } else {
+      expect parse_page(body) fails json.Error { .. }
+    }
+  }
+}
+
+fn field_json(field: Field) -> Text {
+  match field {
+    :records(number) => `"records":[` + sample_line(number) + "]"
+    :cursor(some(number)) => `"next_cursor":` + json.quote("{number}")
+    :cursor(none) => `"next_cursor":null`
+    :other => `"other":{"records":1,"records":2}`
+  }
 }
 
 // The proofs about the files take this as a condition, which they call `reads_back`.
