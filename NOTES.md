@@ -20,7 +20,7 @@
 - Times are compared as instants, to the nanosecond and with leap seconds in their place, and ids by their bytes. Half a surrogate pair sorts as U+FFFD, but ids that differ only there are different records.
 - A page that's out of order is sorted. If it has a key twice, the first is kept and the rest are dropped.
 - A record is written with its fields, their order and its numbers as they came. Whitespace is removed, and a string's escapes may be spelled differently.
-- A page with a malformed record, or with no `next_cursor` field, stops the run, and none of it is written. So does a cursor that the run has already followed.
+- A page with a malformed record, or whose `records` or `next_cursor` field is missing or repeated, stops the run, and none of it is written. So does a cursor that the run has already followed.
 - The counts cover the whole scan, including the runs that were interrupted, and start again with each rescan. `late` counts only the records that this scan added to the late file. A note on standard error gives that file's total.
 - Shifted pages and late records don't change the exit code.
 - When a cursor has expired, the scan and its counts start again from the first page. A second expiry in one run stops it.

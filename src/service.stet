@@ -60,9 +60,16 @@ pub fn Service.fetch_page(self, cursor: Text?) -> Page {
 
 fn parse_page(body: [u8]) -> Page {
   page = record.parse_json(body)
-  records = page.at("records").items().map(node => Record.from_json(node))
 
-  // Only a null ends the export. If a missing cursor did, it could end early and look complete.
-  cursor = page.root().get("next_cursor") else fail page.at("next_cursor").error("is required")
-  Page { records, next_cursor: cursor.opt_text(min: 1) }
+  // Only a null ends the export. If a missing cursor did, or either field hid an earlier one, the
+  // export could look complete when it isn't.
+  for name in ["records", "next_cursor"] {
+    count = page.root().entries().filter(field => field.name == name).size
+    if count != 1 { fail page.at(name).error("is required, just once") }
+  }
+
+  Page {
+    records: page.at("records").items().map(node => Record.from_json(node)),
+    next_cursor: page.at("next_cursor").opt_text(min: 1),
+  }
 }
