@@ -47,6 +47,7 @@ test "a dropped connection or a passing error is tried again" {
     [Step { action: :close }],
     [half_a_page, Step { action: :close }],
     [half_a_page, Step { after_ms: 10, action: :reset }],
+    [test_peers.send(10, "HTTP/1.0 200 OK\r\n\r\n\{\"records\":["), Step { action: :close }],
     [],
     response_steps(10, 429, ""),
     response_steps(10, 500, ""),
