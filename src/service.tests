@@ -59,6 +59,39 @@ test "a dropped connection or a passing error is tried again" {
   expect seen.pages[0]?.records == sample_records([4]) and seen.arrivals.size == 2
 }
 
+// The three ways in which a reply can show where its body ends.
+type Framing = length | chunks | closing
+
+fn framed(framing: Framing, body: Str) -> Text {
+  "HTTP/1.1 200 OK\r\n" + match framing {
+    :length => "content-length: {body.size}\r\n\r\n{body}"
+    :chunks => "transfer-encoding: chunked\r\n\r\n{body.size.hex(1)}\r\n{body}\r\n0\r\n\r\n"
+    :closing => "\r\n{body}"
+  }
+}
+
+fn send_and_close(bytes: [u8]) -> List<Step> {
+  [Step { after_ms: 10, action: :send(copy bytes) }, Step { action: :close }]
+}
+
+test "wherever a reply is cut off, and however it's framed, the page is asked for again" {
+  reply = framed(each(Framing.all), sample_page([4], none))
+  size = each(0..reply.size)
+  seen = exchange([none], [send_and_close(reply.bytes[..size]), send_and_close(reply)])
+  expect seen.pages[0]?.records == sample_records([4]) and seen.arrivals.size == 2
+}
+
+test "a page that's always cut off is tried six times, and a whole one that's wrong only once" {
+  page = sample_page([4], none)
+  (reply, attempts) = each(
+    (framed(:closing, page.first_bytes(20)), 6),
+    (framed(:closing, `{"records":[]}`), 1),
+    (framed(:length, page.first_bytes(20)), 1),
+  )
+  seen = exchange([none], [send_and_close(reply)])
+  expect seen.pages[0] is none and seen.arrivals.size == attempts
+}
+
 test "a service that keeps failing is tried six times, and a refusal once" {
   (status, attempts) = each((503, 6), (400, 1), (401, 1), (403, 1), (404, 1), (501, 1))
   seen = exchange([none], [response_steps(10, status, "")])
