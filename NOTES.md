@@ -25,6 +25,7 @@
 - Shifted pages and late records don't change the exit code.
 - When a cursor has expired, the scan and its counts start again from the first page. A second expiry in one run stops it.
 - A request is tried up to six times, for a minute each, after a lost connection or a 429, 500, 502, 503 or 504. Retry-After is obeyed, and redirects aren't followed.
+- A page that's sent with no length and isn't whole JSON is taken to have been cut off. It's requested up to six times, and each of those requests has its own tries.
 - Requests are spaced evenly, and retries count toward the rate. Each run counts only its own.
 - The token is only sent over https, or to the same machine.
 - A second run on a folder that's in use is refused at once.

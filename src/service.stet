@@ -1,4 +1,5 @@
 // The audit service's API, which README.md describes.
+import backoff
 import codec
 import error
 import json
@@ -6,6 +7,9 @@ import rate_limit
 import sha256
 import web
 import ./record { Record }
+
+const max_attempts = 6
+const first_delay = 500ms
 
 pub type PageSize = Int where it >= 1
 pub type Rate = Int where it >= 1  // requests a minute
@@ -32,7 +36,7 @@ pub spec fn Service.keeps_to(self, rate: Rate) -> Bool {
 pub fn Service.new(url: Url, auth: web.Auth?, page_size: PageSize, rate: Rate) -> Service {
   claim if succeeds { result.keeps_to(rate) }
 
-  retry = web.Retry { max_attempts: 6, statuses: [429, 500, 502, 503, 504], first_delay: 500ms }
+  retry = web.Retry { max_attempts, statuses: [429, 500, 502, 503, 504], first_delay }
   max_rate = rate_limit.WindowLimit { n: 1, per: Duration.from_ms(60_000.ceil_div(rate)) }
   api = web.Client { site: web.site(url), auth, timeout: 1m, retry, max_rate }
   Service { fingerprint: codec.hex(sha256.sha256(Str(url).trim_suffix("/"))), api, page_size }
@@ -48,13 +52,18 @@ pub fn Service.fetch_page(self, cursor: Text?) -> Page {
 
   path: Url = "/records?limit={@page_size}"
   call = web.Request { max_body: json.max_size, decompress: true }
-  response = @api.request(path.add_query_param("cursor", cursor), call) catch e {
-    if cursor is not none and e.code == "410" { fail CursorExpired {} }
-    fail error.other("can't fetch a page: {e}")
-  }
+  var retries = backoff.Backoff.new(max_attempts, first_delay)
+  loop {
+    response = @api.request(path.add_query_param("cursor", cursor), call) catch e {
+      if cursor is not none and e.code == "410" { fail CursorExpired {} }
+      fail error.other("can't fetch a page: {e}")
+    }
 
-  parse_page(response.full_body()) catch e {
-    fail error.other("the service sent a page that can't be read: {e}")
+    // If a body has no length, only its JSON shows that the connection dropped partway.
+    return parse_page(response.full_body()) catch json.Error(e) {
+      if response.maybe_truncated and e.cause is :not_json and retries.wait() { continue }
+      fail error.other("the service sent a page that can't be read: {e}")
+    }
   }
 }
 
