@@ -271,6 +271,14 @@ test "if the saved cursor has expired, the last key is enough to resume" {
   })
 }
 
+test "a service that fails every other request doesn't stop a long export" {
+  numbers = List.filled_by(100, number => number)
+  with_service(numbers, () => {
+    Peers.refusals = numbers.map(position => (position, 503))
+    expect run_command("--page-size 1 out").stdout == "kept 100, dropped 0, late 0\n"
+  })
+}
+
 test "a run gives up when a second cursor expires" {
   with_service([1, 2, 3, 4], () => {
     Peers.refusals = [(3, 410), (3, 410)]

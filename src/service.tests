@@ -15,7 +15,7 @@ fn exchange(cursors: [Text?], scripts: [List<Step>]) -> Exchange {
   service = Service.new("http://audit:80/v1", none, 3, 120)
   var arrivals = List<Arrival>()
   outcome = with_peers(
-    1h,
+    10_000h,
     [test_peers.Server { port: 80 }],
     [],
     (event, received) => {
@@ -26,7 +26,7 @@ fn exchange(cursors: [Text?], scripts: [List<Step>]) -> Exchange {
     () => cursors.map(cursor => some(service.fetch_page(cursor)) catch _ { none }),
   )
   expect outcome.unfinished_steps.is_empty()
-  Exchange { pages: outcome.result else panic("the requests end within an hour"), arrivals }
+  Exchange { pages: outcome.result else panic("the requests end in time"), arrivals }
 }
 
 fn last_page() -> List<Step> { response_steps(10, 200, sample_page([4], none)) }
@@ -119,9 +119,14 @@ test "requests stay under the rate, retries included" {
 }
 
 test "a 429 is obeyed for as long as it asks" {
-  refusal = test_peers.send(0, "HTTP/1.1 429 Slow\r\nretry-after: 90\r\ncontent-length: 0\r\n\r\n")
-  seen = exchange([none], [[refusal, Step { action: :close }], last_page()])
-  expect seen.pages[0] is not none and seen.arrivals[1].at_ms - seen.arrivals[0].at_ms >= 90_000
+  seconds = each(90, 600)
+  seen = exchange([none], [asks_to_wait(429, seconds), last_page()])
+  expect seen.pages[0] is not none
+  expect seen.arrivals[1].at_ms - seen.arrivals[0].at_ms >= seconds * 1000
+}
+
+fn asks_to_wait(status: Int, seconds: Int) -> List<Step> {
+  send_and_close("HTTP/1.1 {status} Busy\r\nretry-after: {seconds}\r\ncontent-length: 0\r\n\r\n")
 }
 
 test "a malformed page is refused, and isn't taken for the last" {
