@@ -9,10 +9,10 @@ with fake_net, Http = client.new_pool(quiet: true)
 data Arrival { at_ms: Int, request_line: Text }
 data Exchange { pages: List<Page?>, arrivals: List<Arrival> }
 
-// Fetches a page for each cursor, at 120 requests a minute. The server answers its nth request by
-// the nth script, and any later ones by the last.
-fn exchange(cursors: [Text?], scripts: [List<Step>]) -> Exchange {
-  service = Service.new("http://audit:80/v1", none, 3, 120)
+// Fetches a page for each cursor. The server answers its nth request by the nth script, and any
+// later ones by the last.
+fn exchange(cursors: [Text?], scripts: [List<Step>], rate: Rate = 120) -> Exchange {
+  service = Service.new("http://audit:80/v1", none, 3, rate)
   var arrivals = List<Arrival>()
   outcome = with_peers(
     10_000h,
@@ -127,6 +127,33 @@ test "a 429 is obeyed for as long as it asks" {
 
 fn asks_to_wait(status: Int, seconds: Int) -> List<Step> {
   send_and_close("HTTP/1.1 {status} Busy\r\nretry-after: {seconds}\r\ncontent-length: 0\r\n\r\n")
+}
+
+type Seconds = Int where 1 <= it <= 86_400
+type Trouble = reset | silence | server_error | too_many(Seconds) | unavailable(Seconds)
+type Troubles = List<Trouble> where it.size <= 5
+
+// What the server does, and the least time in seconds before it may be asked again.
+fn script_for(trouble: Trouble) -> (List<Step>, Int) {
+  match trouble {
+    :reset => ([Step { action: :reset }], 0)
+    :silence => ([], 60)
+    :server_error => (response_steps(10, 500, ""), 0)
+    :too_many(seconds) => (asks_to_wait(429, seconds), seconds)
+    :unavailable(seconds) => (asks_to_wait(503, seconds), seconds)
+  }
+}
+
+test "every page that comes within six tries is fetched, and every wait is kept" (
+  troubles: Troubles,
+) {
+  round = troubles.map(trouble => script_for(trouble)) + [(last_page(), 0)]
+  turns = List.filled_by(60 * round.size, at => copy round[at % round.size])
+  seen = exchange(List.filled(60, some(Text("a"))), turns.map(turn => copy turn.0), rate: 300)
+  expect seen.pages.all(page => page is not none) and seen.arrivals.size == turns.size
+  for at in 1..turns.size {
+    expect seen.arrivals[at].at_ms - seen.arrivals[at - 1].at_ms >= turns[at - 1].1 * 1000
+  }
 }
 
 test "a malformed page is refused, and isn't taken for the last" {
