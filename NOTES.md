@@ -24,7 +24,7 @@
 - The counts cover the whole scan, including the runs that were interrupted, and start again with each rescan. `late` counts only the records that this scan added to the late file. A note on standard error gives that file's total.
 - Shifted pages and late records don't change the exit code.
 - When a cursor has expired, the scan and its counts start again from the first page. A second expiry in one run stops it.
-- A request is tried up to six times, for a minute each, after a lost connection or a 429, 500, 502, 503 or 504. Retry-After is obeyed, and redirects aren't followed.
+- A request is tried up to six times, for a minute each, after a lost connection or a 429, 500, 502, 503 or 504. A Retry-After of up to a day is waited out, and redirects aren't followed.
 - A page that's sent with no length and isn't whole JSON is taken to have been cut off. It's requested up to six times, and each of those requests has its own tries.
 - Requests are spaced evenly, and retries count toward the rate. Each run counts only its own.
 - The token is only sent over https, or to the same machine.

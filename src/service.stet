@@ -36,7 +36,14 @@ pub spec fn Service.keeps_to(self, rate: Rate) -> Bool {
 pub fn Service.new(url: Url, auth: web.Auth?, page_size: PageSize, rate: Rate) -> Service {
   claim if succeeds { result.keeps_to(rate) }
 
-  retry = web.Retry { max_attempts, statuses: [429, 500, 502, 503, 504], first_delay }
+  retry = web.Retry {
+    max_attempts,
+    statuses: [429, 500, 502, 503, 504],
+    first_delay,
+    time_limit: 168h,  // The default would give up on a Retry-After of a few minutes.
+    budget: false,     // The rate already limits the load, and the budget would end a long export.
+  }
+
   max_rate = rate_limit.WindowLimit { n: 1, per: Duration.from_ms(60_000.ceil_div(rate)) }
   api = web.Client { site: web.site(url), auth, timeout: 1m, retry, max_rate }
   Service { fingerprint: codec.hex(sha256.sha256(Str(url).trim_suffix("/"))), api, page_size }
