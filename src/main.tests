@@ -184,6 +184,13 @@ test "requests are spaced for --rate, or for the service's 300 a minute" {
   })
 }
 
+test "a loop that restarts the command keeps to the rate" {
+  with_service([1], () => {
+    for _ in 0..3 { expect run_export().exit_code == 0 }
+    expect gaps_between(Peers.times).all(gap => gap >= 200ms)
+  })
+}
+
 fn gaps_between(times: [Moment]) -> List<Duration> {
   List.filled_by(times.size - 1, i => times[i + 1] - times[i])
 }
