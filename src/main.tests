@@ -191,6 +191,29 @@ test "a loop that restarts the command keeps to the rate" {
   })
 }
 
+type Ending = finished | refused_at_first | refused_later
+type Endings = List<Ending> where it.size <= 4
+type DrawnRate = Int where 1 <= it <= 600
+
+test "however each run on a folder ends, the requests of all of them keep to the rate" (
+  endings: Endings,
+  rate: DrawnRate,
+) {
+  with_service([1, 2], () => {
+    for ending in endings + [:finished] {
+      Peers.refusals = match ending {
+        :finished => []
+        :refused_at_first => [(0, 403)]
+        :refused_later => [(1, 403)]
+      }
+
+      _ = run_command("--rate {rate} --page-size 1 out")
+    }
+
+    expect gaps_between(Peers.times).all(gap => gap * rate >= 1m)
+  })
+}
+
 fn gaps_between(times: [Moment]) -> List<Duration> {
   List.filled_by(times.size - 1, i => times[i + 1] - times[i])
 }
