@@ -5,7 +5,6 @@
 - **Does every record with an earlier key go to the late file?** A repeat has an earlier key too, and SPEC.md says to drop it. So a record is late only if neither file has its key yet.
 - **Who does the later rescan?** Running a finished export again does it. Late records stay in the late file, since the output file is only ever added to.
 - **Can the service delete or change a record?** SPEC.md only has insertions, so it's assumed not to. A deletion behind the reader could make it skip a record with no warning, which a rescan would find. A changed record with a known key is dropped as a repeat.
-- **Does the rate hold across runs?** SPEC.md doesn't say. Each run counts only its own requests, and makes its first at once, so a loop that restarts the command with no pause can go over the rate.
 
 ## Rules that must always hold
 1. Keys in the output file are strictly increasing, so no record is there twice.
@@ -26,7 +25,7 @@
 - When a cursor has expired, the scan and its counts start again from the first page. A second expiry in one run stops it.
 - A request is tried up to six times, for a minute each, after a lost connection or a 429, 500, 502, 503 or 504. A Retry-After of up to a day is waited out, and redirects aren't followed.
 - A page that's sent with no length and isn't whole JSON is taken to have been cut off. It's requested up to six times, and each of those requests has its own tries.
-- Requests are spaced evenly, and retries count toward the rate. Each run counts only its own.
+- Requests are spaced evenly, and retries count toward the rate. A run waits one gap before its first request, so restarting it doesn't go over the rate either.
 - The token is only sent over https, or to the same machine.
 - A second run on a folder that's in use is refused at once.
 - A folder is refused, and its records are left alone, if they have no checkpoint, don't match it, or came from another AUDIT_URL. Whatever follows the checkpointed part of either file is cut off, and stays off after a power cut.

@@ -37,6 +37,9 @@ fn configured_service(options: Options) -> Service {
 
 fn export_to(folder: Path, service: Service) -> Archive {
   var archive = Archive.open(folder, service.fingerprint)
+
+  // The client only counts this run's requests, and the folder's last run may have just made one.
+  service.wait_one_gap()
   export.finish_scan(service, edit archive)
   archive
 }

@@ -5,6 +5,7 @@ import error
 import json
 import rate_limit
 import sha256
+import tasks
 import web
 import ./record { Record }
 
@@ -15,7 +16,12 @@ pub type PageSize = Int where it >= 1
 pub type Rate = Int where it >= 1  // requests a minute
 
 // `fingerprint` tells services apart. It's a hash of the URL, since that may have a secret in it.
-pub type Service { pub readonly fingerprint: Text, api: web.Client, page_size: PageSize }
+pub type Service {
+  pub readonly fingerprint: Text,
+  api: web.Client,
+  page_size: PageSize,
+  gap: Duration,
+}
 
 // The last page has no `next_cursor`.
 pub data Page { records: List<Record>, next_cursor: Text? }
@@ -44,9 +50,15 @@ pub fn Service.new(url: Url, auth: web.Auth?, page_size: PageSize, rate: Rate) -
     budget: false,     // The rate already limits the load, and the budget would end a long export.
   }
 
-  max_rate = rate_limit.WindowLimit { n: 1, per: Duration.from_ms(60_000.ceil_div(rate)) }
+  gap = Duration.from_ms(60_000.ceil_div(rate))
+  max_rate = rate_limit.WindowLimit { n: 1, per: gap }
   api = web.Client { site: web.site(url), auth, timeout: 1m, retry, max_rate }
-  Service { fingerprint: codec.hex(sha256.sha256(Str(url).trim_suffix("/"))), api, page_size }
+  Service { fingerprint: codec.hex(sha256.sha256(Str(url).trim_suffix("/"))), api, page_size, gap }
+}
+
+// Waits for as long as the rate puts between two requests.
+pub fn Service.wait_one_gap(self) {
+  if tasks.sleep(@gap) is not :woke { fail error.other("the export was canceled") }
 }
 
 // With no cursor, this fetches the first page.
