@@ -178,6 +178,16 @@ test "another service's late records aren't cut, even if its checkpoint has no l
   expect late_text() == sample_file([1]) and output_text() == sample_file([2])
 }
 
+test "a rescan whose folder is moved away doesn't save its checkpoint over the next export's" {
+  _ = add_pages([page_of([1, 2, 3], none)])
+  var rescan = Archive.open("out", source)
+  io.rename("out", "last-month")
+  saved = add_pages([page_of([1], "a")])
+
+  expect rescan.add_page(page_of([1, 2], "b")) fails io.Error { reason: :changed, .. }
+  expect load_checkpoint("out") == saved
+}
+
 test "only one run has the folder at a time" {
   _first = Archive.open("out", source)
   expect add_pages([]) fails error.Error(e) and "{e}".contains("another export is using")
