@@ -188,6 +188,29 @@ test "a rescan whose folder is moved away doesn't save its checkpoint over the n
   expect load_checkpoint("out") == saved
 }
 
+type Meddling = removed | moved | replaced | emptied | added_to
+
+fn meddle(path: Path, meddling: Meddling) {
+  match meddling {
+    :removed => io.remove(path)
+    :moved => io.rename(path, "elsewhere")
+    :replaced => io.save(path, io.read(path).reversed())
+    :emptied => io.open_to_write(path).resize(0)
+    :added_to => io.open_to_write(path).add(sample_file([20]))
+  }
+}
+
+test "no page is committed once either file has been meddled with" (numbers: List<Number>) {
+  var archive = Archive.open("out", source)
+  for page in [page_of([5, 8], "a"), page_of([3], "b")] { archive.add_page(page) }
+  saved = load_checkpoint("out")
+
+  meddle(if each(true, false) { output_path("out") } else { late_path("out") }, each(Meddling.all))
+  page = page_of(numbers.map(number => Int(number)), none)
+  expect archive.add_page(page) fails io.Error { reason: :changed, .. }
+  expect load_checkpoint("out") == saved
+}
+
 test "only one run has the folder at a time" {
   _first = Archive.open("out", source)
   expect add_pages([]) fails error.Error(e) and "{e}".contains("another export is using")
