@@ -29,5 +29,6 @@
 - The token is only sent over https, or to the same machine.
 - A second run on a folder that's in use is refused at once.
 - A folder is refused, and its records are left alone, if they have no checkpoint, don't match it, or came from another AUDIT_URL. Whatever follows the checkpointed part of either file is cut off, and stays off after a power cut.
+- A run stops at its next page if either file is moved, replaced, cut or added to while it's going.
 - A folder that the program creates can only be read by its owner.
 - Memory grows with the page size, the number of late records and the cursors that a run has followed, and not with the output file.

@@ -43,11 +43,9 @@ pub fn append(edit log: io.Appender, records: [Record]) {
       and log.size == old log.size + file_of(records).size
   }
 
-  claim if succeeds and (not records.is_empty() or old log.synced_size == old log.size) {
-    log.synced_size == log.size
-  }
+  claim if succeeds { log.synced_size == log.size }
 
-  if records.is_empty() { return }
+  // Even with no records, these fail if the file has been moved or changed since it was opened.
   log.add(as_lines(records))
   log.sync()
 }
