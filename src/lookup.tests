@@ -31,6 +31,22 @@ test "a line may be any length, and end anywhere in a chunk" {
   expect last_key(file, contents.size) == sample_key(5)
 }
 
+// Looks up these samples in a file of those, and counts the reads. A sample's line is padded by the
+// second of its pair.
+fn reads_to_find(wanted: [Int], written: [(Int, Int)]) -> Int {
+  contents =
+    written.map(((number, extra)) => sample_line(number) + " ".repeat(extra) + "\n").join("")
+  file = file_with(contents)
+  earlier_reads = Disk.read_at.calls.size
+  _ = missing(file, contents.size, sample_records(wanted))
+  Disk.read_at.calls.size - earlier_reads
+}
+
+test "a long record isn't read again for each late one" {
+  written = [(1000, 100 * chunk_size), (1001, 0)]
+  expect 100 <= reads_to_find(List.filled_by(50, number => number), written) <= 300
+}
+
 test "a line that isn't a whole record is reported" {
   contents = sample_file([1]) + each("\n", "not a record\n", sample_line(2))
   file = file_with(contents)
