@@ -47,6 +47,26 @@ test "a long record isn't read again for each late one" {
   expect 100 <= reads_to_find(List.filled_by(50, number => number), written) <= 300
 }
 
+type Padding = Int where 0 <= it <= 8 * chunk_size
+type Paddings = List<Padding> where it.size <= 20
+
+test "whatever a page asks for, it costs no more than reading each line once" (
+  paddings: Paddings,
+  asked: List<Number>,
+) {
+  written = List.filled_by(paddings.size, at => (2 * at + 1, Int(paddings[at])))
+
+  // A line is read in chunks, back to its start and then on to its end.
+  most = paddings.sum(padding => 2 * (padding / chunk_size + 2))
+  expect reads_to_find(asked.map(number => Int(number)), written) <= most
+}
+
+test "a page only reads a few lines of a long file, beyond its own" {
+  first = each(0, 700, 2040)
+  written = List.filled_by(2048, number => (number, 0))
+  expect reads_to_find(List.filled_by(8, at => first + at), written) <= 2 * (8 + 2 * 12)
+}
+
 test "a line that isn't a whole record is reported" {
   contents = sample_file([1]) + each("\n", "not a record\n", sample_line(2))
   file = file_with(contents)
