@@ -45,48 +45,66 @@ pub fn missing(file: io.File, size: Size, records: [Record]) -> List<Record> {
     }
   }
 
-  var absent = List<Record>(), guess = 0
-  for wanted in records {
-    // Repeats come in runs, so the next one is usually on the next line.
-    match find(file, size, wanted.key, guess) {
-      some(line) => guess = line.end
-      none => absent.push(wanted)
+  var seen = Set<RecordKey>()
+  search(file, size, 0, size, records.map(wanted => wanted.key), edit seen)
+  prove every written: List<Record> {
+    if has_sorted(file, size, written) {
+      every wanted in records {
+        is_between(written, wanted.key, 0, size)
+          and seen.has(wanted.key) == has_key(written, wanted.key)
+      }
     }
   }
 
-  absent
+  records.filter(wanted => not seen.has(wanted.key))
 }
 
-// A binary search, which looks first at the offset `guess`.
-fn find(file: io.File, size: Size, key: RecordKey, guess: Int) -> Line? {
-  proved require guess >= 0
-  claim if succeeds and result is some(line) { line.end >= 0 }
+// A binary search between two offsets, which adds the key of each line that it reads to `seen`. It
+// looks for all the keys together, so that no line is read twice, however long it is.
+fn search(
+  file: io.File,
+  size: Size,
+  low: Int,
+  high: Int,
+  wanted: [RecordKey],
+  edit seen: Set<RecordKey>,
+) {
+  proved require 0 <= low and high <= size
+  claim every key: RecordKey {
+    if (old seen).has(key) { seen.has(key) }
+  }
+
+  // It only sees keys that are in the file, and it sees each wanted one that's between the offsets.
   claim every written: List<Record> {
     if succeeds and has_sorted(file, size, written) {
-      (result is not none) == has_key(written, key)
+      every key: RecordKey {
+        if seen.has(key) { (old seen).has(key) or has_key(written, key) }
+      }
     }
   }
 
-  var low = 0, high: Int = size, probe = if guess < size { guess } else { size / 2 }
-  while low < high {
-    invariant 0 <= low and high <= size and (low >= high or low <= probe < high)
-    invariant every written: List<Record> {
-      if has_sorted(file, size, written) { is_between(written, key, low, high) }
+  claim every written: List<Record> {
+    if succeeds and has_sorted(file, size, written) {
+      every key in wanted {
+        if has_key(written, key) and is_between(written, key, low, high) { seen.has(key) }
+      }
     }
+  }
 
-    line = line_around(file, size, probe)
-    prove every written: List<Record> {
+  if wanted.is_empty() or low >= high { return }
+
+  line = line_around(file, size, low + (high - low) / 2)
+  prove every written: List<Record> {
+    every key: RecordKey {
       if has_sorted(file, size, written) { splits(written, line, key) }
-    } by {
-      line_splits(written, line, key)
     }
-
-    if line.key == key { return line }
-    if line.key < key { low = line.end } else { high = line.start }
-    probe = low + (high - low) / 2
+  } by {
+    line_splits(written, line, key)
   }
 
-  none
+  _ = seen.add(line.key)
+  search(file, size, low, line.start, wanted.filter(key => key < line.key), edit seen)
+  search(file, size, line.end, high, wanted.filter(key => key > line.key), edit seen)
 }
 
 fn line_around(file: io.File, size: Size, offset: Int) -> Line {
