@@ -17,6 +17,7 @@ shared type FakeAudit {
   arrivals: List<List<Int>> = [],   // what's inserted after each of the next requests
   last_seen: List<Int> = [],        // what it had when it sent its latest page
   refusals: List<(Int, Int)> = [],  // a position and a status, for each of the next refusals
+  odd_pages: List<List<Int>> = [],  // what each of the next pages has, whatever its cursor
   positions: List<Int> = [],        // where each page that it sent began
   times: List<Moment> = [],         // when each request came, even one that it refused
 }
@@ -33,7 +34,8 @@ FakeAudit is Peers {
     }
 
     end = min(start + limit, @numbers.size)
-    body = sample_page(@numbers[start..end], if end < @numbers.size { "{end}" } else { none })
+    sent = if @odd_pages.is_empty() { copy @numbers[start..end] } else { @odd_pages.remove(0) }
+    body = sample_page(sent, if end < @numbers.size { "{end}" } else { none })
     @positions.push(start)
     @last_seen = @numbers
     if not @arrivals.is_empty() { @numbers = (@numbers + @arrivals.remove(0)).sorted() }
@@ -58,6 +60,8 @@ fn late_text() -> Text? { read_file("out/late.ndjson") }
 
 const shift_warning =
   "audit-export: pages shifted, so records may have been skipped; run again to rescan\n"
+
+const expiry_note = "audit-export: the cursor has expired, so the scan starts again\n"
 
 // ## Exporting
 
@@ -292,10 +296,8 @@ test "if the saved cursor has expired, the last key is enough to resume" {
   with_service([1, 2, 3, 4, 5, 6, 7], () => {
     Peers.refusals = [(6, 403), (6, 410)]
     expect run_export().exit_code == 1
-    expect run_export() == CommandResult {
-      stdout: "kept 1, dropped 6, late 0\n",
-      stderr: "audit-export: the cursor has expired, so the scan starts again\n",
-    }
+    expect run_export()
+      == CommandResult { stdout: "kept 7, dropped 6, late 0\n", stderr: expiry_note }
 
     expect output_text() == sample_file([1, 2, 3, 4, 5, 6, 7])
   })
@@ -387,5 +389,29 @@ test "a wrong option or setting ends the run with 2" {
     }
 
     expect output_text() is none
+  })
+}
+
+// ## Starting again
+
+test "the counts carry on when a scan starts again, and that isn't a shift" {
+  with_service([1, 2, 3, 4, 5, 6, 7], () => {
+    Peers.refusals = [(6, 410)]
+    expect run_export()
+      == CommandResult { stdout: "kept 7, dropped 6, late 0\n", stderr: expiry_note }
+  })
+}
+
+test "a late record is still counted after the scan starts again, but not by the next scan" {
+  with_service([1, 2, 3, 4, 5, 6, 7], () => {
+    Peers.odd_pages = [[1, 3, 4], [2, 5, 6]]
+    Peers.refusals = [(6, 410)]
+    late_note = "audit-export: late.ndjson has 1 record\n"
+    expect run_export()
+      == CommandResult { stdout: "kept 6, dropped 7, late 1\n", stderr: expiry_note + late_note }
+    expect output_text() == sample_file([1, 3, 4, 5, 6, 7]) and late_text() == sample_file([2])
+
+    expect run_export()
+      == CommandResult { stdout: "kept 0, dropped 7, late 0\n", stderr: late_note }
   })
 }
