@@ -20,10 +20,12 @@ pub type Archive {
   late_keys: Set<RecordKey>,  // The late file is in order of discovery, so it can't be searched.
   pub readonly checkpoint: Checkpoint,
 }
-  // Only adding a page changes what it knows of the files.
+  // Only adding a page changes what it knows of the files, the counts, or whether the scan is over.
   claim every method except [add_page] {
     identical(@late_keys, old @late_keys)
       and @checkpoint == Checkpoint { ..old @checkpoint, scan: @checkpoint.scan }
+      and @checkpoint.scan.counts == old @checkpoint.scan.counts
+      and @checkpoint.scan.next_cursor == old @checkpoint.scan.next_cursor
   }
 
 fn output_path(folder: Path) -> Path { "{folder}/records.ndjson" }
@@ -167,7 +169,8 @@ pub fn Archive.add_page(edit self, page: Page) {
   }
 
   // Each of the page's keys ends up in just one of the files, once, and nothing that was there is
-  // lost. That's if the output file reads back as it was written, and so do the page's records.
+  // lost. The counts go up by what the files gain. That's if the output file reads back as it was
+  // written, and so do the page's records.
   claim every found: Found {
     every was: Files {
       now = was.after(merge(old @checkpoint.last_key, page.records))
@@ -176,7 +179,9 @@ pub fn Archive.add_page(edit self, page: Page) {
           and was.is_sound()
           and all_read_back(page.records)
           and lookup.reads_as(@output.file, file_of(now.output)) {
-        @has_files(found, now) and now.has_taken(was, page.records)
+        @has_files(found, now)
+          and now.has_taken(was, page.records)
+          and @checkpoint.scan.has_counted(old @checkpoint.scan, page, was, now)
       }
     }
   }

@@ -52,6 +52,21 @@ pub spec fn Checkpoint.covers(self, files: Files) -> Bool {
     and @late_size == file_of(files.late).size
 }
 
+// Whether these counts follow from `earlier` and a page that took the files from `was` to `now`.
+// They only begin at zero if no scan was under way.
+pub spec fn Scan.has_counted(self, earlier: Scan, page: Page, was: Files, now: Files) -> Bool {
+  had = if earlier.next_cursor is none {
+    Counts { kept: 0, dropped: 0, late: 0 }
+  } else {
+    earlier.counts
+  }
+
+  gained = now.output.size - was.output.size
+  @counts.kept == had.kept + gained
+    and @counts.dropped == had.dropped + page.records.size - gained
+    and @counts.late == had.late + now.late.size - was.late.size
+}
+
 pub fn Scan.new() -> Scan {
   counts = Counts { kept: 0, dropped: 0, late: 0 }
   Scan { next_cursor: none, furthest_key: none, has_shifted: false, counts }

@@ -17,9 +17,11 @@ shared type FakeAudit {
   arrivals: List<List<Int>> = [],   // what's inserted after each of the next requests
   last_seen: List<Int> = [],        // what it had when it sent its latest page
   refusals: List<(Int, Int)> = [],  // a position and a status, for each of the next refusals
+  statuses: List<Int> = [],         // what each of the next requests gets, wherever it begins
   odd_pages: List<List<Int>> = [],  // what each of the next pages has, whatever its cursor
   positions: List<Int> = [],        // where each page that it sent began
-  times: List<Moment> = [],         // when each request came, even one that it refused
+  records_sent: Int = 0,
+  times: List<Moment> = [],  // when each request came, even one that it refused
 }
 
 FakeAudit is Peers {
@@ -33,10 +35,14 @@ FakeAudit is Peers {
       return FakeResponse { status: @refusals.remove(0).1 }
     }
 
+    status = if @statuses.is_empty() { 200 } else { @statuses.remove(0) }
+    if status != 200 { return FakeResponse { status } }
+
     end = min(start + limit, @numbers.size)
     sent = if @odd_pages.is_empty() { copy @numbers[start..end] } else { @odd_pages.remove(0) }
     body = sample_page(sent, if end < @numbers.size { "{end}" } else { none })
     @positions.push(start)
+    @records_sent += sent.size
     @last_seen = @numbers
     if not @arrivals.is_empty() { @numbers = (@numbers + @arrivals.remove(0)).sorted() }
     FakeResponse { body }
@@ -413,5 +419,62 @@ test "a late record is still counted after the scan starts again, but not by the
 
     expect run_export()
       == CommandResult { stdout: "kept 0, dropped 7, late 0\n", stderr: late_note }
+  })
+}
+
+fn line_count(text: Text?) -> Int { (text else "").count("\n") }
+
+// A page is followed by the arrival of a record, unless the service has that one already.
+type Answer = page(Number) | expired | forbidden
+type Answers = List<Answer> where it.size <= 12
+
+test "however a scan is stopped or started again, it counts what the files gained" (
+  answers: Answers,
+) {
+  var taken = Set.of([4, 8, 12, 16, 20, 24, 28])
+  with_service(taken.keys(), () => {
+    for answer in answers {
+      Peers.statuses.push(match answer {
+        :page(_) => 200
+        :expired => 410
+        :forbidden => 403
+      })
+
+      if answer is :page(number) { Peers.arrivals.push([Int(number)].filter(n => taken.add(n))) }
+    }
+
+    // Each turn is one scan, and the last of them is a rescan that nothing disturbs.
+    loop {
+      is_last = Peers.statuses.is_empty()
+      (had_kept, had_late) = (line_count(output_text()), line_count(late_text()))
+      Peers.records_sent = 0
+      var run = run_export()
+      for _ in answers {
+        if run.exit_code == 1 { run = run_export() }
+      }
+
+      (kept, late) = (line_count(output_text()) - had_kept, line_count(late_text()) - had_late)
+      expect run.stdout == "kept {kept}, dropped {Peers.records_sent - kept}, late {late}\n"
+      if is_last { break }
+    }
+
+    both_files = (output_text() else "") + (late_text() else "")
+    expect both_files.lines().sorted() == sample_file(Peers.numbers).lines().sorted()
+  })
+}
+
+test "whatever interrupts a scan that starts again, it counts what the files gained" {
+  with_service([1, 2, 3, 4, 5, 6, 7], () => {
+    Peers.odd_pages = [[1, 3, 4], [2, 5, 6]]
+    Peers.refusals = [(6, 403), (6, 410)]
+    expect run_export().exit_code == 1
+
+    // If this run saves its last page, another would be a new scan.
+    _ = simulate(() => run_export())
+    if saved_checkpoint()?.scan.next_cursor is not none { expect run_export().exit_code == 0 }
+
+    counts = saved_checkpoint()?.scan.counts else panic("the scan has saved its pages")
+    expect counts.kept == 6 and output_text() == sample_file([1, 3, 4, 5, 6, 7])
+    expect counts.late == 1 and late_text() == sample_file([2])
   })
 }
