@@ -8,7 +8,6 @@
 - **Does every token see the same records?** A folder is tied to AUDIT_URL alone, so that a token can be renewed. If another account's token is used on it, the two accounts' records are mixed with no warning. Telling them apart would need an account id from the service.
 - **Is a bad cursor always a 410?** If the service answers a saved cursor with anything else, such as a 400, every rerun stops there, and only a new folder gets past it. The alternative is to start the scan again after any refusal of a saved cursor.
 - **Can a record be dated far in the future?** It becomes the last key, so every record that arrives afterward goes to the late file, as SPEC.md's rule says. The alternative is to set such a record aside.
-- **Should the counts start again when a cursor expires?** They do, so a first export of 7 records can end with `kept 1, dropped 6`. The alternative is to go on counting, or to print the output file's total too.
 - **Should an edit to records.ndjson be noticed?** Only its last line is checked at each start, so a run succeeds after an edit that keeps the file's size. The alternative is a checksum, and reading the whole file at each start.
 - **Does the rate have to hold across folders?** It's kept for each folder, so exports to several at once, or a `--rate` above 300, can go over it. A rerun also doesn't know of a Retry-After that the last run was given. The alternative is a count that's saved where every run can see it.
 
@@ -20,15 +19,18 @@
 5. No record is lost: each one in a page that has been checkpointed is in the output file or the late file, and only once.
 6. Each page's checkpoint is saved before the next page is requested.
 7. Requests stay under the service's stated rate.
+8. From a scan's start to its last page, whatever restarts and crashes come between, `kept` is the number of lines that records.ndjson gained, and `late` the number that late.ndjson gained.
+9. A scan that starts again loses no record, and writes none twice.
 
 ## Other rules
 - Times are compared as instants, to the nanosecond and with leap seconds in their place, and ids by their bytes. Half a surrogate pair sorts as U+FFFD, but ids that differ only there are different records.
 - A page that's out of order is sorted. If it has a key twice, the first is kept and the rest are dropped.
 - A record is written with its fields, their order and its numbers as they came. Whitespace is removed, and a string's escapes may be spelled differently.
 - A page with a malformed record, or whose `records` or `next_cursor` field is missing or repeated, stops the run, and none of it is written. So does a cursor that the run has already followed.
-- The counts cover the whole scan, including the runs that were interrupted, and start again with each rescan. `late` counts only the records that this scan added to the late file. A note on standard error gives that file's total.
+- The counts only begin at zero once a scan has reached its last page. When a scan starts again, the pages that it reads again add their repeats to `dropped`. A note on standard error gives the late file's total, from all scans.
 - Shifted pages and late records don't change the exit code.
-- When a cursor has expired, the scan and its counts start again from the first page. A second expiry in one run stops it.
+- When a cursor has expired, the scan starts again from the first page. A second expiry in one run stops it.
+- The warning about shifted pages covers only the pages since the scan last started again, and starting again isn't itself a shift.
 - A request is tried up to six times, for a minute each, after a lost connection or a 429, 500, 502, 503 or 504. A Retry-After of up to a day is waited out, and redirects aren't followed.
 - A page that's sent with no length and isn't whole JSON is taken to have been cut off. It's requested up to six times, and each of those requests has its own tries.
 - Requests are spaced evenly, and retries count toward the rate. A run waits one gap before its first request, so restarting it doesn't go over the rate either.

@@ -3,7 +3,7 @@
 import error
 import io
 import json
-import ./checkpoint { Checkpoint, Counts, Scan }
+import ./checkpoint { Checkpoint, Counts }
 import ./key_set { are_keys_of, first_sightings, read_keys }
 import ./lines { all_read_back, file_of }
 import ./lookup
@@ -118,8 +118,12 @@ fn mismatch(log: io.Appender) -> error.Error {
 // How many records the late file has, from this scan and earlier ones.
 pub fn Archive.late_total(self) -> Size { @late_keys.size }
 
-// Makes the next page the first of a new scan. The last key stays, so nothing is written twice.
-pub fn Archive.abandon_scan(edit self) { @checkpoint.scan = Scan.new() }
+// Readies the scan to go back to its first page, which then isn't taken for a shift. The last key
+// stays, so nothing is written twice. So does the cursor, which shows that the scan isn't over.
+pub fn Archive.restart_scan(edit self) {
+  @checkpoint.scan.furthest_key = none
+  @checkpoint.scan.has_shifted = false
+}
 
 // If this fails, the folder has to be opened again before another page is added.
 pub fn Archive.add_page(edit self, page: Page) {

@@ -15,11 +15,11 @@ pub data Checkpoint {
   scan: Scan,
 }
 
-// One pass through the service's pages, which may take several runs.
+// One pass to the service's last page, which may take several runs, and may have to start again.
 pub data Scan {
   next_cursor: Text?,        // none before the first page and after the last
-  furthest_key: RecordKey?,  // the highest that its pages have had
-  has_shifted: Bool,         // whether a page went back over an earlier one
+  furthest_key: RecordKey?,  // the highest that its pages have had, since it last started
+  has_shifted: Bool,         // whether one of those went back over an earlier one
   counts: Counts,
 }
 
@@ -67,7 +67,7 @@ pub spec fn Scan.has_counted(self, earlier: Scan, page: Page, was: Files, now: F
     and @counts.late == had.late + now.late.size - was.late.size
 }
 
-pub fn Scan.new() -> Scan {
+fn Scan.new() -> Scan {
   counts = Counts { kept: 0, dropped: 0, late: 0 }
   Scan { next_cursor: none, furthest_key: none, has_shifted: false, counts }
 }

@@ -31,20 +31,20 @@ pub fn finish_scan(service: Service, edit archive: Archive) {
   }
 
   // A run only starts over once, or cursors that always expire would keep it going forever.
-  follow_cursors(service, edit archive) catch CursorExpired(_) {
+  saved_cursor = archive.checkpoint.scan.next_cursor
+  follow_cursors(service, edit archive, saved_cursor) catch CursorExpired(_) {
     io.print_error("audit-export: the cursor has expired, so the scan starts again")
-    archive.abandon_scan()
-    follow_cursors(service, edit archive)
+    archive.restart_scan()
+    follow_cursors(service, edit archive, none)
   }
 }
 
-fn follow_cursors(service: Service, edit archive: Archive) {
+fn follow_cursors(service: Service, edit archive: Archive, start: Text?) {
   proved require archive.is_committed()
   claim if fails CursorExpired(_) { archive.is_committed() }
 
-  var followed = Set<Text>()
+  var followed = Set<Text>(), cursor = start
   loop {
-    cursor = archive.checkpoint.scan.next_cursor
     if cursor is some(text) { _ = followed.add(text) }
 
     page = service.fetch_page(cursor)
@@ -54,5 +54,6 @@ fn follow_cursors(service: Service, edit archive: Archive) {
 
     archive.add_page(page)
     if page.next_cursor is none { return }
+    cursor = page.next_cursor
   }
 }
