@@ -422,6 +422,59 @@ test "a late record is still counted after the scan starts again, but not by the
   })
 }
 
+fn refusal_note(status: Int) -> Text {
+  "audit-export: the service refused the cursor ({status}), so the scan starts again\n"
+}
+
+fn all_files() -> List<Text?> {
+  [output_text(), late_text(), read_file("out/checkpoint.json")]
+}
+
+test "if the saved cursor is refused, the scan starts again" {
+  status = each(400, 404, 422)
+  with_service([1, 2, 3, 4, 5, 6, 7], () => {
+    Peers.refusals = [(3, 403), (3, status)]
+    expect run_export().exit_code == 1
+    expect run_export()
+      == CommandResult { stdout: "kept 7, dropped 3, late 0\n", stderr: refusal_note(status) }
+    expect output_text() == sample_file([1, 2, 3, 4, 5, 6, 7])
+  })
+}
+
+test "if the first page is refused too, the folder stays as it was" {
+  with_service([1, 2, 3, 4, 5, 6, 7], () => {
+    Peers.refusals = [(3, 403), (3, 400), (0, 400)]
+    expect run_export().exit_code == 1
+
+    had = all_files()
+    expect run_export().exit_code == 1 and Peers.refusals.is_empty() and all_files() == had
+    expect run_export() == CommandResult { stdout: "kept 7, dropped 0, late 0\n" }
+    expect Peers.positions == [0, 3, 6]
+  })
+}
+
+test "a second refused cursor ends the run, and the next run begins there" {
+  with_service([1, 2, 3, 4, 5, 6, 7], () => {
+    Peers.refusals = [(6, 410), (3, 422)]
+    expect run_export() == CommandResult {
+      exit_code: 1,
+      stderr: expiry_note + "audit-export: the service refused the cursor (422)\n",
+    }
+
+    expect run_export() == CommandResult { stdout: "kept 7, dropped 6, late 0\n" }
+    expect Peers.positions == [0, 3, 0, 3, 6]
+  })
+}
+
+test "a refused token ends the run, and the next run begins at the same cursor" {
+  with_service([1, 2, 3, 4, 5, 6, 7], () => {
+    Peers.refusals = [(3, 401)]
+    expect run_export().exit_code == 1 and Peers.times.size == 2
+    expect run_export() == CommandResult { stdout: "kept 7, dropped 0, late 0\n" }
+    expect Peers.positions == [0, 3, 6]
+  })
+}
+
 fn line_count(text: Text?) -> Int { (text else "").count("\n") }
 
 // A page is followed by the arrival of a record, unless the service has that one already.
