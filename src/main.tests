@@ -475,6 +475,66 @@ test "a refused token ends the run, and the next run begins at the same cursor" 
   })
 }
 
+test "of all the refusals of a cursor, only a 400, 404, 410 or 422 starts the scan again" {
+  status = each(400..600)
+  with_service([1, 2, 3, 4], () => {
+    Peers.refusals = [(3, status)]
+    outcome = (run_export().exit_code, Peers.positions)
+    expect outcome == match status {
+      400 | 404 | 410 | 422 => (0, [0, 0, 3])
+      429 | 500 | 502 | 503 | 504 => (0, [0, 3])
+      else => (1, [0])
+    }
+  })
+}
+
+// Three of the cases are pages, so that runs often get somewhere.
+table Reply     | status: Int | is_about_cursor: Bool {
+  page          | 200         | false
+  another_page  | 200         | false
+  a_third_page  | 200         | false
+  bad_request   | 400         | true
+  unauthorized  | 401         | false
+  forbidden     | 403         | false
+  not_found     | 404         | true
+  gone          | 410         | true
+  unprocessable | 422         | true
+}
+
+type Replies = List<Reply> where it.size <= 12
+
+test "whatever the service refuses, each run goes where a simple model does" (replies: Replies) {
+  with_service([1, 2, 3, 4, 5, 6, 7], () => {
+    Peers.statuses = replies.map(reply => reply.status)
+    var requests = 0, saved = 0, positions = List<Int>()
+    while saved < 7 {
+      var next = saved, notes = List<Text>()
+      while next < 7 {
+        reply = replies.get(requests) else Reply.page
+        requests += 1
+        if reply.status == 200 {
+          positions.push(next)
+          next += 3
+          saved = next
+        } else if reply.is_about_cursor and next > 0 and notes.is_empty() {
+          notes.push(if reply is :gone { expiry_note } else { refusal_note(reply.status) })
+          next = 0
+        } else {
+          break
+        }
+      }
+
+      run = run_export()
+      expect run.exit_code == if saved < 7 { 1 } else { 0 }
+      expect run.stderr.starts_with(notes.join(""))
+      expect run.stderr.lines().size == notes.size + run.exit_code
+      expect Peers.times.size == requests and Peers.positions == positions
+    }
+
+    expect output_text() == sample_file([1, 2, 3, 4, 5, 6, 7]) and late_text() == ""
+  })
+}
+
 fn line_count(text: Text?) -> Int { (text else "").count("\n") }
 
 // A page is followed by the arrival of a record, unless the service has that one already.
