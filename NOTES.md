@@ -6,7 +6,6 @@
 - **Who does the later rescan?** Running a finished export again does it. Late records stay in the late file, since the output file is only ever added to.
 - **Can the service delete or change a record?** SPEC.md only has insertions, so it's assumed not to. A deletion behind the reader, such as an old record expiring, makes it skip a record with no warning, which a rescan finds. A changed record with a known key is dropped as a repeat. The alternatives are to rescan until nothing new turns up, and to set changed records aside.
 - **Does every token see the same records?** A folder is tied to AUDIT_URL alone, so that a token can be renewed. If another account's token is used on it, the two accounts' records are mixed with no warning. Telling them apart would need an account id from the service.
-- **Is a bad cursor always a 410?** If the service answers a saved cursor with anything else, such as a 400, every rerun stops there, and only a new folder gets past it. The alternative is to start the scan again after any refusal of a saved cursor.
 - **Can a record be dated far in the future?** It becomes the last key, so every record that arrives afterward goes to the late file, as SPEC.md's rule says. The alternative is to set such a record aside.
 - **Should an edit to records.ndjson be noticed?** Only its last line is checked at each start, so a run succeeds after an edit that keeps the file's size. The alternative is a checksum, and reading the whole file at each start.
 - **Does the rate have to hold across folders?** It's kept for each folder, so exports to several at once, or a `--rate` above 300, can go over it. A rerun also doesn't know of a Retry-After that the last run was given. The alternative is a count that's saved where every run can see it.
@@ -29,7 +28,8 @@
 - A page with a malformed record, or whose `records` or `next_cursor` field is missing or repeated, stops the run, and none of it is written. So does a cursor that the run has already followed.
 - The counts only begin at zero once a scan has reached its last page. When a scan starts again, the pages that it reads again add their repeats to `dropped`. A note on standard error gives the late file's total, from all scans.
 - Shifted pages and late records don't change the exit code.
-- When a cursor has expired, the scan starts again from the first page. A second expiry in one run stops it.
+- When a request with a cursor gets a 400, 404, 410 or 422, the scan starts again from the first page, and standard error says why. The checkpoint stays as it was until that page is saved. A second refused cursor in one run stops it, whatever the two statuses.
+- Any other refusal, such as a 401 or a 403, stops the run and keeps the cursor, so a renewed token resumes there. Any refusal of the first page stops it too.
 - The warning about shifted pages covers only the pages since the scan last started again, and starting again isn't itself a shift.
 - A request is tried up to six times, for a minute each, after a lost connection or a 429, 500, 502, 503 or 504. A Retry-After of up to a day is waited out, and redirects aren't followed.
 - A page that's sent with no length and isn't whole JSON is taken to have been cut off. It's requested up to six times, and each of those requests has its own tries.

@@ -2,7 +2,7 @@
 import error
 import io
 import ./archive { Archive }
-import ./service { CursorExpired, Service }
+import ./service { BadCursor, Service }
 
 pub fn finish_scan(service: Service, edit archive: Archive) {
   proved require archive.is_committed()
@@ -30,10 +30,11 @@ pub fn finish_scan(service: Service, edit archive: Archive) {
       and Archive.add_page(page: page) returned _
   }
 
-  // A run only starts over once, or cursors that always expire would keep it going forever.
+  // A run only starts over once, or cursors that are always refused would keep it going forever.
   saved_cursor = archive.checkpoint.scan.next_cursor
-  follow_cursors(service, edit archive, saved_cursor) catch CursorExpired(_) {
-    io.print_error("audit-export: the cursor has expired, so the scan starts again")
+  follow_cursors(service, edit archive, saved_cursor) catch BadCursor(bad) {
+    reason = if bad is :expired { "the cursor has expired" } else { "{bad}" }
+    io.print_error("audit-export: {reason}, so the scan starts again")
     archive.restart_scan()
     follow_cursors(service, edit archive, none)
   }
@@ -41,7 +42,7 @@ pub fn finish_scan(service: Service, edit archive: Archive) {
 
 fn follow_cursors(service: Service, edit archive: Archive, start: Text?) {
   proved require archive.is_committed()
-  claim if fails CursorExpired(_) { archive.is_committed() }
+  claim if fails BadCursor(_) { archive.is_committed() }
 
   var followed = Set<Text>(), cursor = start
   loop {

@@ -26,10 +26,16 @@ pub type Service {
 // The last page has no `next_cursor`.
 pub data Page { records: List<Record>, next_cursor: Text? }
 
-pub data CursorExpired {}
+// The service won't take a cursor, but may still send its first page.
+pub type BadCursor = expired | refused(status: Int)
 
-pub CursorExpired is Shown {
-  fn text(self) -> LogLine { "the service says that the cursor has expired" }
+pub BadCursor is Shown {
+  fn text(self) -> LogLine {
+    match self {
+      :expired => "the service says that the cursor has expired"
+      :refused(status) => "the service refused the cursor ({status})"
+    }
+  }
 }
 
 // Whether the client allows one request at a time, with a gap that fits `rate` in a minute.
@@ -74,7 +80,11 @@ pub fn Service.fetch_page(self, cursor: Text?) -> Page {
   var retries = backoff.Backoff.new(max_attempts, first_delay)
   loop {
     response = @api.request(path.add_query_param("cursor", cursor), call) catch e {
-      if cursor is not none and e.code == "410" { fail CursorExpired {} }
+      if cursor is not none and e.code.to_int() is some(status) {
+        if status == 410 { fail BadCursor.expired }
+        if status is 400 | 404 | 422 { fail BadCursor.refused(status) }
+      }
+
       fail error.other("can't fetch a page: {e}")
     }
 
