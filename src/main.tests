@@ -156,6 +156,20 @@ test "a leap second's records come before those of the next second" {
   ])
 }
 
+test "a page of 500 records of 10,000 bytes each is accepted" {
+  lines = List.filled_by(500, number => {
+    start = `{"time":"2027-01-07T00:00:00Z","id":"` + number.zero_pad(3) + `","note":"`
+    start.pad_end(9_998, 'x') + `"}`
+  })
+
+  with_service([], () => {
+    body = json.object().raw_list("records", lines).raw("next_cursor", "null").finish()
+    set_peer_behavior("audit", Behavior { body })
+    expect run_command("out") == CommandResult { stdout: "kept 500, dropped 0, late 0\n" }
+    expect output_text() == lines.join("\n") + "\n"
+  })
+}
+
 type Number = Int where 0 <= it < 30
 type Batches = List<List<Number>> where it.size <= 6
 

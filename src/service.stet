@@ -75,6 +75,9 @@ pub fn Service.fetch_page(self, cursor: Text?) -> Page {
     api.max_rate == @api.max_rate and call.max_redirects == 0
   }
 
+  // It takes a body of any size that the JSON parser can read.
+  claim before web.Client.request(_, _, call) { call.max_body >= json.max_size }
+
   path: Url = "/records?limit={@page_size}"
   call = web.Request { max_body: json.max_size, decompress: true }
   var retries = backoff.Backoff.new(max_attempts, first_delay)
