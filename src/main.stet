@@ -27,6 +27,11 @@ claim before Service.fetch_page(service, _) {
   any cli.read<Options>(_, _, _, _, _) returned options { service.keeps_to(options.rate) }
 }
 
+// A run waits one gap before its first request. It has the folder's lock by then, so the last run
+// on the folder has ended, and a run that can't have the lock is refused without waiting.
+claim before Service.wait_one_gap { Archive.open returned _ }
+claim before Service.fetch_page(service, _) { Service.wait_one_gap(service) returned _ }
+
 // Nothing else changes the folder, so the claims on these two cover every write.
 claim never uses files except [files.read, Archive.open, Archive.add_page]
 

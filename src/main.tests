@@ -3,7 +3,7 @@ import json
 import tasks
 import server/scenarios {
   Behavior, CommandResult, FakeResponse, PeerRequest, Peers, peer_address, read_file, run_command,
-  set_peer, set_peer_behavior, write_file,
+  set_peer, set_peer_behavior, start_command, write_file,
 }
 import ./record { RecordKey }
 import ./samples { sample_file, sample_line, sample_page }
@@ -235,6 +235,35 @@ test "however each run on a folder ends, the requests of all of them keep to the
     }
 
     expect gaps_between(Peers.times).all(gap => gap * rate >= 1m)
+  })
+}
+
+test "a second run is refused at once, even while the first is waiting for its gap" {
+  with_service([1], () => {
+    first = start_command("--rate 6 out")
+    _ = tasks.sleep(9s)
+
+    began = Clock.now()
+    second = run_command("--rate 6 out")
+    expect second.exit_code == 1 and second.stderr.contains("another export is using")
+    expect Clock.now() - began < 100ms and Peers.times.is_empty()
+    expect first.wait_for_exit(1m) == 0 and Peers.times.size == 1
+  })
+}
+
+test "whenever a second run begins, it's refused at once or keeps to the rate" {
+  // The first run makes its two requests after about 10 and 20 seconds.
+  delay = 500ms * each(1..50)
+  with_service([1, 2], () => {
+    first = start_command("--rate 6 --page-size 1 out")
+    _ = tasks.sleep(delay)
+
+    began = Clock.now()
+    second = run_command("--rate 6 --page-size 1 out")
+    is_refused = second.stderr.contains("another export is using")
+    expect if is_refused { Clock.now() - began < 100ms } else { second.exit_code == 0 }
+    expect first.wait_for_exit(1m) == 0 and Peers.times.size == if is_refused { 2 } else { 4 }
+    expect gaps_between(Peers.times).all(gap => gap >= 10s)
   })
 }
 
