@@ -1,15 +1,5 @@
 # Notes
 
-## Open questions
-- **Is a late record also a dropped one?** SPEC.md has three counts, but says that the number dropped is the page size minus the number kept. So late records count as dropped too, and `late` says how many of the dropped ones were set aside.
-- **Does every record with an earlier key go to the late file?** A repeat has an earlier key too, and SPEC.md says to drop it. So a record is late only if neither file has its key yet.
-- **Who does the later rescan?** Running a finished export again does it. Late records stay in the late file, since the output file is only ever added to.
-- **Can the service delete or change a record?** SPEC.md only has insertions, so it's assumed not to. A deletion behind the reader, such as an old record expiring, makes it skip a record with no warning, which a rescan finds. A changed record with a known key is dropped as a repeat. The alternatives are to rescan until nothing new turns up, and to set changed records aside.
-- **Does every token see the same records?** A folder is tied to AUDIT_URL alone, so that a token can be renewed. If another account's token is used on it, the two accounts' records are mixed with no warning. Telling them apart would need an account id from the service.
-- **Can a record be dated far in the future?** It becomes the last key, so every record that arrives afterward goes to the late file, as SPEC.md's rule says. The alternative is to set such a record aside.
-- **Should an edit to records.ndjson be noticed?** Only its last line is checked at each start, so a run succeeds after an edit that keeps the file's size. The alternative is a checksum, and reading the whole file at each start.
-- **Does the rate have to hold across folders?** It's kept for each folder, so exports to several at once, or a `--rate` above 300, can go over it. A rerun also doesn't know of a Retry-After that the last run was given. The alternative is a count that's saved where every run can see it.
-
 ## Rules that must always hold
 1. Keys in the output file are strictly increasing, so no record is there twice.
 2. Merging a page after a given last key keeps exactly the records above it, and the number dropped is the page size minus the number kept.
@@ -22,6 +12,13 @@
 9. A scan that starts again loses no record, and writes none twice.
 
 ## Other rules
+- Late records count as dropped, and a record is late only if neither file has its key.
+- Running a finished export again is the rescan. Late records stay in the late file.
+- The service is taken never to delete or change a record.
+- A folder is tied to AUDIT_URL alone, so that its token can be renewed, and so is for one account.
+- A record that's dated far ahead becomes the last key, and later arrivals go to the late file.
+- Only the last line of records.ndjson is checked at each start.
+- The rate is kept for each folder, and a Retry-After for one run.
 - Times are compared as instants, to the nanosecond and with leap seconds in their place, and ids by their bytes. Half a surrogate pair sorts as U+FFFD, but ids that differ only there are different records.
 - A page that's out of order is sorted. If it has a key twice, the first is kept and the rest are dropped.
 - A record is written with its fields, their order and its numbers as they came. Whitespace is removed, and a string's escapes may be spelled differently.
