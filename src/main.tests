@@ -431,10 +431,15 @@ test "the token isn't sent over plain http to another machine" {
 
 test "a wrong option or setting ends the run with 2" {
   with_service([], () => {
-    for arguments in [
-      "", "--rate 0 out", "--page-size 0 out", "AUDIT_URL= out", "AUDIT_TOKEN= out",
+    for (arguments, name) in [
+      ("", "FOLDER"),
+      ("--rate 0 out", "--rate"),
+      ("--page-size 0 out", "--page-size"),
+      ("AUDIT_URL= out", "AUDIT_URL"),
+      ("AUDIT_TOKEN= out", "AUDIT_TOKEN"),
     ] {
-      expect run_command(arguments).exit_code == 2
+      run = run_command(arguments)
+      expect run.exit_code == 2 and run.stdout == "" and run.stderr.contains(name)
     }
 
     expect output_text() is none
