@@ -10,6 +10,9 @@
 7. Requests stay under the service's stated rate.
 8. From a scan's start to its last page, whatever restarts and crashes come between, `kept` is the number of lines that records.ndjson gained, and `late` the number that late.ndjson gained.
 9. A scan that starts again loses no record, and writes none twice.
+10. A delivered file has every checkpointed record in its range exactly once, in strictly increasing order, and nothing else.
+11. A delivery, whether it succeeds, fails or is killed, never changes the folder's three files.
+12. A delivered file appears whole or not at all, never replaces anything, and is on the disk before its receipt is printed.
 
 ## Other rules
 - Late records count as dropped, and a record is late only if neither file has its key.
@@ -17,7 +20,7 @@
 - The service is taken never to delete or change a record.
 - A folder is tied to AUDIT_URL alone, so that its token can be renewed, and so is for one account.
 - A record that's dated far ahead becomes the last key, and later arrivals go to the late file.
-- Only the last line of records.ndjson is checked at each start.
+- An export only checks the last line of records.ndjson at its start. A delivery checks every checkpointed line of both files, even outside its range.
 - The rate is kept for each folder, and a Retry-After for one run.
 - Times are compared as instants, to the nanosecond and with leap seconds in their place, and ids by their bytes. Half a surrogate pair sorts as U+FFFD, but ids that differ only there are different records.
 - A page that's out of order is sorted. If it has a key twice, the first is kept and the rest are dropped.
@@ -33,8 +36,15 @@
 - A page that's sent with no length and isn't whole JSON is taken to have been cut off. It's requested up to six times, and each of those requests has its own tries.
 - Requests are spaced evenly, and retries count toward the rate. A run waits one gap before its first request, so restarting it doesn't go over the rate either.
 - The token is only sent over https, or to the same machine.
-- A second run on a folder that's in use is refused at once.
-- A folder is refused, and its records are left alone, if they have no checkpoint, don't match it, or came from another AUDIT_URL. Whatever follows the checkpointed part of either file is cut off, and stays off after a power cut.
-- A run stops at its next page if either file is moved, replaced, cut or added to while it's going.
+- An export is refused at once if another export or a delivery is using its folder, and so is a delivery if an export is. Deliveries can share a folder.
+- A folder is refused, and its records are left alone, if they have no checkpoint, don't match it, or came from another AUDIT_URL. An export cuts off whatever follows the checkpointed part of either file, and it stays off after a power cut. A delivery ignores it.
+- An export stops at its next page if either file is moved, replaced, cut or added to while it's going.
 - A folder that the program creates can only be read by its owner.
 - Memory grows with the page size, the number of late records and the cursors that a run has followed, and not with the output file.
+- `--from` and `--before` take any time that a record may have, so an offset such as `+02` or `+0200` will do, and digits beyond a nanosecond are dropped.
+- `--page-size` and `--rate` have no effect on a delivery, but a value that an export would refuse still exits with 2.
+- A scan is under way from when its first page is saved until its last is. So if a rescan stopped before it saved a page, the folder is delivered as the scan before it left it.
+- A delivery isn't tied to a service, so it takes a folder from any AUDIT_URL, and it only needs to read the folder.
+- A delivery doesn't create the folder that FILE is to go in, and refuses a FILE that ends in a slash.
+- While one delivery is writing a FILE, another to the same name is refused at once, with `already exists`.
+- If the disk fails after FILE has got its name, the delivery exits with 1 and prints no receipt. FILE is whole, but may not survive a power cut.
