@@ -1,14 +1,12 @@
 // An audit record, and the key that puts records in order.
 import json { Json }
 import time
+import ./instant { Instant }
 
 // Keys are ordered by time, and then by the bytes of the id.
 pub data RecordKey is Json {
   time: time.Timestamp,
-
-  // A Timestamp can't be in a leap second. So in one, `time` is the last nanosecond before it, and
-  // this is how much later the record is.
-  leap_nanos: Int = 0,
+  leap_nanos: Int = 0,  // as in an Instant
   id: Text,
 
   // Half a surrogate pair is U+FFFD in `id`. So an id that has one is here too, as JSON, which
@@ -17,6 +15,8 @@ pub data RecordKey is Json {
 }
 
 pub RecordKey is Ordered
+
+pub fn RecordKey.instant(self) -> Instant { Instant { time: @time, leap_nanos: @leap_nanos } }
 
 // `line` is the whole record, as JSON on one line.
 pub data Record { key: RecordKey, line: Text }
@@ -49,24 +49,18 @@ pub fn RecordKey.of_line(line: [u8]) -> RecordKey? {
 }
 
 fn RecordKey.from_json(node: json.Node) -> RecordKey {
-  (when, leap_nanos) = read_time(node.at("time"))
+  when = read_time(node.at("time"))
   escaped_id = node.at("id").json()
   RecordKey {
-    time: when,
-    leap_nanos,
+    time: when.time,
+    leap_nanos: when.leap_nanos,
     id: node.at("id").text(),
     escaped_id: if json.has_lone_surrogate(escaped_id) { escaped_id } else { "" },
   }
 }
 
-// Returns a key's `time` and `leap_nanos`.
-fn read_time(node: json.Node) -> (time.Timestamp, Int) {
-  parsed = node.decode<time.Timestamp>()
-  if not node.text().contains(":60") { return (parsed, 0) }  // Only the seconds can be 60.
-
-  // The parser has taken it for the next second.
-  (next_second, nanos) = parsed.to_parts()
-  before = time.Timestamp.from_stand_in((next_second - 1, 999_999_999))
-    else panic("a leap second ends a day, so there's a time before it")
-  (before, nanos + 1)
+fn read_time(node: json.Node) -> Instant {
+  // Decoding comes first, since its failure says what's wrong with a time.
+  Instant.of(node.decode<time.Timestamp>(), node.text())
+    else fail node.error("is before the year 0")
 }

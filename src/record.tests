@@ -101,6 +101,7 @@ test "a record needs a time and an id" {
     `{"id":"a"}`,
     `{"time":"2027-01-01T00:00:00Z"}`,
     `{"time":"yesterday","id":"a"}`,
+    `{"time":"0000-01-01T00:59:60+01:00","id":"a"}`,  // a leap second just before the year 0
     `{"time":"2027-01-01T00:00:00Z","id":7}`,
     `null`,
   )
