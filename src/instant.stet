@@ -16,3 +16,13 @@ pub fn Instant.of(parsed: time.Timestamp, text: Str) -> Instant? {
   before = try time.Timestamp.from_stand_in((next_second - 1, 999_999_999))
   Instant { time: before, leap_nanos: nanos + 1 }
 }
+
+// Reads a time that a record may have, or a date, which means midnight UTC.
+pub fn Instant.parse(text: Str) -> Instant? {
+  if time.Date.parse(text) is some(date) {
+    return Instant { time: time.Timestamp.of(date.start_of_day()) }
+  }
+
+  parsed = time.Timestamp.parse(text) catch _ { return none }
+  Instant.of(parsed, text)
+}
