@@ -1,0 +1,87 @@
+import file_details
+import system { FakeDisk }
+
+with Fs, Disk, FileInfo, FileControl = FakeDisk.new()
+
+fn save_lines(path: Path, lines: [Text]) -> [u8; 32] {
+  var file = NewFile.create(path)
+  {
+    for line in lines { file.add_line(line) }
+    file.publish()
+  } catch e {
+    file.discard()
+    fail e
+  }
+}
+
+test "a new file has its lines and their hash, and is private" {
+  lines: List<Text> =
+    each([], [""], ["a", "b".repeat(buffer_size - 3), "c"], ["d".repeat(3 * buffer_size)])
+  digest = save_lines("out", lines)
+  expect io.read_text("out") == lines.map(line => line + "\n").join("")
+  expect digest == sha256.sha256(io.read("out"))
+  expect file_details.metadata("out", follow: false)?.mode == 0o600
+  expect io.list_names(".") == ["out"]
+}
+
+type Occupant = file | folder | dangling_link
+
+fn occupy(occupant: Occupant) {
+  match occupant {
+    :file => {
+      file = io.create_new("out", none)
+      file.add("theirs")
+    }
+    :folder => io.make_folders("out")
+    :dangling_link => file_details.make_symlink("nowhere", "out")
+  }
+}
+
+test "nothing is replaced, whether it had the name first or took it meanwhile" {
+  var file = NewFile.create("out")
+  file.add_line("ours")
+  occupy(each(Occupant.all))
+  had = file_details.metadata("out", follow: false)
+
+  expect file.publish() fails io.Error { reason: :exists, .. }
+  file.discard()
+  expect NewFile.create("out") fails io.Error { reason: :exists, .. }
+  expect file_details.metadata("out", follow: false) == had and io.list_names(".") == ["out"]
+}
+
+test "a name that another run is writing is taken" {
+  var first = NewFile.create("out")
+  expect NewFile.create("out") fails error.Error(e) and "{e}".contains("already exists")
+  _ = first.publish()
+}
+
+test "a full disk, a missing folder or a name that ends in a slash leaves nothing" {
+  expect save_lines("missing/out", ["a"]) fails io.Error { reason: :missing, .. }
+  expect save_lines("out/", ["a"]) fails io.Error { reason: :invalid, .. }
+
+  Fs.free_bytes = each(0, 10, buffer_size + 10)
+  expect save_lines("out", ["a".repeat(buffer_size), "b".repeat(100)]) fails io.Error {
+    reason: :full,
+    ..,
+  }
+
+  expect io.list_names(".").is_empty()
+}
+
+test "after a power cut, the file is whole or missing, and it's there if it was published" {
+  Disk.power_loss_after = each(0..10)
+  digest: [u8; 32]? = save_lines("out", ["a", "b"]) catch _ { none }
+  Disk.restart(each(0..10))
+
+  if digest is none and not io.exists("out") { _ = save_lines("out", ["a", "b"]) }
+  expect io.read_text("out") == "a\nb\n"
+}
+
+test "a folder that can't be synced doesn't stop it, but a sync that fails does" {
+  Fs.can_sync_folders = false
+  _ = save_lines("first", ["a"])
+
+  Fs.can_sync_folders = true
+  Fs.syncs_before_failure = each(0, 1)
+  expect save_lines("second", ["a"]) fails io.Error { .. }
+}
