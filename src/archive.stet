@@ -28,8 +28,8 @@ pub type Archive {
       and @checkpoint.scan.next_cursor == old @checkpoint.scan.next_cursor
   }
 
-fn output_path(folder: Path) -> Path { "{folder}/records.ndjson" }
-fn late_path(folder: Path) -> Path { "{folder}/late.ndjson" }
+pub fn output_path(folder: Path) -> Path { "{folder}/records.ndjson" }
+pub fn late_path(folder: Path) -> Path { "{folder}/late.ndjson" }
 fn checkpoint_path(folder: Path) -> Path { "{folder}/checkpoint.json" }
 
 // Starts an export in the folder, or takes up the one that's there. The lock on the output file
@@ -91,8 +91,8 @@ pub fn Archive.open(folder: Path, source: Str) -> Archive {
   }
 
   var checkpoint = copy saved else Checkpoint.empty(source)
-  if not is_in_file(checkpoint, output) { fail mismatch(output) }
-  late_keys = read_keys(late.file, checkpoint.late_size) else fail mismatch(late)
+  if not is_in_file(checkpoint, output) { fail mismatch(output.file) }
+  late_keys = read_keys(late.file, checkpoint.late_size) else fail mismatch(late.file)
 
   if checkpoint.source != source {
     if not checkpoint.is_empty() { fail error.other("{folder} holds another service's records") }
@@ -111,8 +111,8 @@ fn is_in_file(checkpoint: Checkpoint, output: io.Appender) -> Bool {
     and lookup.last_key(output.file, checkpoint.records_size) == checkpoint.last_key
 }
 
-fn mismatch(log: io.Appender) -> error.Error {
-  error.other("{log.file.name} doesn't match the checkpoint")
+pub fn mismatch(file: io.File) -> error.Error {
+  error.other("{file.name} doesn't match the checkpoint")
 }
 
 // How many records the late file has, from this scan and earlier ones.
@@ -228,7 +228,7 @@ pub fn Archive.add_page(edit self, page: Page) {
   @checkpoint = next
 }
 
-fn load_checkpoint(folder: Path) -> Checkpoint? {
+pub fn load_checkpoint(folder: Path) -> Checkpoint? {
   // It returns what the file says, and none only if there's no file.
   claim before io.read(path, _) { path == checkpoint_path(folder) }
   claim every saved: Checkpoint {

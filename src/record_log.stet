@@ -15,7 +15,7 @@ pub spec fn has_lines(log: io.Appender, found: [u8], records: [Record]) -> Bool 
 
 pub fn open_log(path: Path) -> io.Appender {
   io.open_appender(path, wait: 0s) catch io.Error { reason: :busy, .. } {
-    fail error.other("another export is using {path}")
+    fail error.other("a delivery or another export is using {path}")
   }
 }
 

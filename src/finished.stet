@@ -1,0 +1,36 @@
+// An export's folder, opened only to be read, between one scan and the next.
+import error
+import io
+import ./archive { late_path, load_checkpoint, output_path }
+import ./checkpoint { Checkpoint }
+
+// Its lock on the output file keeps exports out until it's dropped, but lets other readers in.
+pub type Finished {
+  pub readonly output: io.File,
+  pub readonly late: io.File,
+  pub readonly checkpoint: Checkpoint,
+}
+
+// This doesn't compare the files with the checkpoint, which is left to whoever reads them.
+pub fn Finished.open(folder: Path) -> Finished {
+  output = open_regular(output_path(folder))
+  output.lock(wait: 0s, shared: true) catch io.Error { reason: :busy, .. } {
+    fail error.other("an export is using {folder}")
+  }
+
+  late = open_regular(late_path(folder))
+  checkpoint = load_checkpoint(folder) else fail error.other("{folder} has no checkpoint")
+  if checkpoint.scan.next_cursor is not none {
+    fail error.other("{folder} has an unfinished scan, so run the export again first")
+  }
+
+  if checkpoint.is_empty() { fail error.other("{folder} has no records") }
+  Finished { output, late, checkpoint }
+}
+
+// An export takes nothing but a regular file, and reading a pipe could wait forever.
+fn open_regular(path: Path) -> io.File {
+  file = io.open(path)
+  if file.stat().kind is not :file { fail file.error(:not_file) }
+  file
+}
