@@ -1,0 +1,145 @@
+import json
+import sha256
+import system { FakeDisk }
+import ./archive { Archive }
+import ./checkpoint { Checkpoint }
+import ./samples { sample_file, sample_key, sample_line, sample_records }
+import ./service { Page }
+
+with Fs, Disk, FileInfo, FileControl = FakeDisk.new()
+
+// Makes a finished folder whose checkpoint covers these bytes, with more after them.
+fn write_folder(output: Str, late: Str, last_key: RecordKey?) {
+  io.make_folders("data")
+  io.save("data/records.ndjson", output + sample_file([99]))
+  io.save("data/late.ndjson", late + `{"ti`)
+  checkpoint = Checkpoint {
+    ..Checkpoint.empty(""),
+    last_key,
+    records_size: output.size,
+    late_size: late.size,
+  }
+
+  io.save("data/checkpoint.json", json.encode(checkpoint))
+}
+
+fn folder_files() -> List<List<u8>> { io.list_names("data").map(name => io.read("data/{name}")) }
+
+// Returns the message, once it has made sure that the refusal changed nothing.
+fn refusal(range: Range) -> Text {
+  had = folder_files()
+  _ = deliver("data", range, "out") catch e {
+    expect folder_files() == had and io.list_names(".") == ["data"]
+    return "{e}"
+  }
+
+  "it was delivered"
+}
+
+// Three samples share each second.
+type Number = Int where 0 <= it < 24
+type Second = Int where 0 <= it <= 9
+
+fn range_of(from: Second?, before: Second?) -> Range {
+  Range {
+    from: from.map(second => sample_key(3 * second).instant()),
+    before: before.map(second => sample_key(3 * second).instant()),
+  }
+}
+
+test "whatever pages an export got, a delivery matches a simple model" (
+  pages: List<List<Number>>,
+  from: Second?,
+  before: Second?,
+) {
+  var all = Set<Int>()
+  {
+    var archive = Archive.open("data", "")
+    for page in pages + [[12]] {
+      numbers = page.map(number => Int(number))
+      archive.add_page(Page { records: sample_records(numbers), next_cursor: none })
+      all.extend(numbers)
+    }
+  }
+
+  had = folder_files()
+  receipt = deliver("data", range_of(from, before), "out")
+  wanted = all.keys().sorted().filter(number => (from else 0) <= number / 3 < (before else 99))
+  late = io.read_text("data/late.ndjson")
+  expect io.read_text("out") == sample_file(wanted) and folder_files() == had
+  expect receipt == Receipt {
+    tally: Tally {
+      delivered: wanted.size,
+      late: wanted.count(number => late.contains(sample_line(number))),
+      outside: all.size - wanted.size,
+    },
+    sha256: sha256.sha256(sample_file(wanted)),
+    has_shifted: false,
+    may_not_be_over: before is some(end) and all.all(number => number / 3 < end),
+  }
+}
+
+type FewNumbers = List<Number> where it.size <= 6
+
+test "any lines are delivered in order, or else a wrong one is named" (
+  drawn_output: FewNumbers,
+  drawn_late: FewNumbers,
+  before: Second?,
+) {
+  var output = drawn_output.map(number => Int(number))
+  if each(true, false) { output.sort() }
+  late = drawn_late.map(number => Int(number)) + [24]
+  write_folder(sample_file(output), sample_file(late), output.last().map(n => sample_key(n)))
+
+  var wrong = List<Text>()
+  for at in 1..output.size {
+    if output[at] <= output[at - 1] { wrong.push("data/records.ndjson line {at + 1} ") }
+  }
+
+  for at, number in late {
+    if (output + late[..at]).has(number) { wrong.push("data/late.ndjson line {at + 1} ") }
+  }
+
+  if wrong.is_empty() {
+    _ = deliver("data", range_of(none, before), "out")
+    wanted = (output + late).sorted().filter(number => number / 3 < (before else 99))
+    expect io.read_text("out") == sample_file(wanted)
+  } else {
+    message = refusal(range_of(none, before))
+    expect wrong.any(place => message.starts_with(place))
+  }
+}
+
+test "a line that isn't a record is named, even outside the range" {
+  wrong = each("\n", "not a record\n", `{"id":"a"}` + "\n")
+  range = range_of(none, 0)
+  write_folder(sample_file([1]) + wrong + sample_file([5]), "", sample_key(5))
+  expect refusal(range) == "data/records.ndjson line 2 isn't a whole record"
+
+  write_folder(sample_file([5]), sample_file([2, 1]) + wrong, sample_key(5))
+  expect refusal(range) == "data/late.ndjson line 3 isn't a whole record"
+}
+
+test "a file that's shorter than its checkpoint says is refused" {
+  name = each("records.ndjson", "late.ndjson")
+  write_folder(sample_file([3, 4]), sample_file([2, 1]), sample_key(4))
+  io.open_to_write("data/{name}").resize(each(0, 10, sample_file([3]).size))
+  expect refusal(Range {}).contains("{name} line")
+}
+
+test "so is an output file that doesn't end with the checkpoint's key" {
+  (output, last_key) = each<(Text, RecordKey?)>(
+    (sample_file([3, 4]), sample_key(3)),
+    (sample_file([3, 4]), sample_key(5)),
+    (sample_file([3, 4]), none),
+    ("", sample_key(5)),
+  )
+  write_folder(output, sample_file([5]), last_key)
+  expect refusal(Range {}).contains("doesn't match the checkpoint")
+}
+
+test "a full disk leaves nothing behind" {
+  write_folder(sample_file([3, 4]), sample_file([2, 1]), sample_key(4))
+  Fs.free_bytes = each(0, 100)
+  expect refusal(Range {}).contains("the disk is full")
+}
