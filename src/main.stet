@@ -1,24 +1,34 @@
 // audit-export [--page-size N] [--rate N] FOLDER
+// audit-export --deliver FILE [--from TIME] [--before TIME] FOLDER
 //
-// AUDIT_URL says where the service is, and AUDIT_TOKEN is the token for it.
+// AUDIT_URL says where the service is, and AUDIT_TOKEN is the token for it. A delivery needs
+// neither.
 import cli
 import error
 import io
 import settings
 import web
 import ./archive { Archive }
+import ./delivery { deliver }
 import ./export
+import ./range { Range }
 import ./service { PageSize, Rate, Service }
 
 // Exports every audit record from the service at AUDIT_URL to FOLDER/records.ndjson. Run it again
-// to resume an export that was interrupted, or to rescan one that has finished.
+// to resume an export that was interrupted, or to rescan one that has finished. With --deliver, it
+// makes one ordered file from a finished export. TIME is RFC 3339, or a date such as 2027-01-01.
 data Options {
   folder: cli.File,
   page_size: PageSize = 500,  // ask for N records in each page
   rate: Rate = 300,           // make at most N requests a minute
+  deliver: cli.File?,         // write the folder's records to this new file, and make no request
+  from: Text?,                // deliver only the records at or after this time
+  before: Text?,              // deliver only the records earlier than this time
 }
 
-Options is cli.Cli { folder as "FOLDER" }
+Options is cli.Cli {
+  folder as "FOLDER", deliver as "--deliver FILE", from as "--from TIME", before as "--before TIME"
+}
 
 // Every request is made by a client that keeps to the rate which the command line gave.
 claim never uses network except [Service.fetch_page]
@@ -32,8 +42,8 @@ claim before Service.fetch_page(service, _) {
 claim before Service.wait_one_gap { Archive.open returned _ }
 claim before Service.fetch_page(service, _) { Service.wait_one_gap(service) returned _ }
 
-// Nothing else changes the folder, so the claims on these two cover every write.
-claim never uses files except [files.read, Archive.open, Archive.add_page]
+// Nothing else changes a file, so the claims on these three cover every write.
+claim never uses files except [files.read, Archive.open, Archive.add_page, deliver]
 
 fn configured_service(options: Options) -> Service {
   url = settings.url("AUDIT_URL") else fail error.other("AUDIT_URL isn't set")
@@ -67,8 +77,33 @@ fn report(archive: Archive) {
   Console.print(scan.counts.summary())
 }
 
+fn run_delivery(options: Options, target: Path) -> u8 {
+  range = Range.parse(options.from, options.before) catch e { return report_usage(e.message) }
+  receipt = deliver(options.folder.path(), range, target) catch e {
+    return io.report(1, "audit-export: {e}")
+  }
+
+  for line in receipt.lines() { Console.print(line) }
+  0
+}
+
+// What's wrong with these options in a run that doesn't deliver.
+table stray_options(has_from: Bool, has_before: Bool) -> LogLine? {
+  true  | true  => "--from and --before need --deliver"
+  true  | false => "--from needs --deliver"
+  false | true  => "--before needs --deliver"
+  false | false => none
+}
+
+fn report_usage(message: LogLine) -> u8 { cli.report(cli.invalid("audit-export", message)) }
+
 fn main() -> u8 {
   options = cli.read<Options>("audit-export") catch e { return cli.report(e) }
+  if options.deliver is some(target) { return run_delivery(options, target.path()) }
+  if stray_options(options.from is not none, options.before is not none) is some(message) {
+    return report_usage(message)
+  }
+
   service = configured_service(options) catch e { return io.report(2, "audit-export: {e}") }
   archive = export_to(options.folder.path(), service) catch e {
     return io.report(1, "audit-export: {e}")

@@ -639,3 +639,143 @@ test "whatever interrupts a scan that starts again, it counts what the files gai
     expect counts.late == 1 and late_text() == sample_file([2])
   })
 }
+
+// ## Delivering
+
+// These are in the export's order.
+table Entry | line: Str {
+  older     | `{"time":"2026-12-31T23:59:59.5Z","id":"old","action":"sign-in"}`
+  leap      | `{"time":"2026-12-31T23:59:60.5Z","id":"leap","action":"sign-in"}`
+  new_year  | `{"time":"2026-12-31T19:00:00-05:00","id":"new-year","action":"sign-in"}`
+  capital_b | `{"time":"2027-02-01T12:00:00.000Z","id":"B","action":"sign-in"}`
+  a         | `{"time":"2027-02-01T14:00:00+02:00","id":"a","action":"sign-in"}`
+  b         | `{"time":"2027-02-01T12:00:00Z","id":"b","action":"sign-in"}`
+  accented  | `{"id":"é","amount":1.50,"time":"2027-02-01T06:30:00-05:30"}`
+  march_end | `{"time":"2027-04-01T01:59:59.999999999+02:00","id":"last","action":"sign-in"}`
+  april     | `{"time":"2027-04-01T00:00:00Z","id":"april","action":"sign-in"}`
+  may       | `{"time":"2027-05-01T00:00:00Z","id":"may","action":"sign-in"}`
+}
+
+fn entry_file(entries: [Entry]) -> Text { entries.map(entry => "{entry.line}\n").join("") }
+
+// Writes a folder whose last key is that of `may`. `scan` is the start of the checkpoint's scan.
+fn write_folder(output: Str, late: Str, scan: Str = `"has_shifted":false`) {
+  key = `{"time":"2027-05-01T00:00:00Z","leap_nanos":0,"id":"may","escaped_id":""}`
+  write_file("out/records.ndjson", output)
+  write_file("out/late.ndjson", late)
+  write_file(
+    "out/checkpoint.json",
+    """
+      \{"source":"fingerprint","last_key":{key},"records_size":{output.size},"late_size":{late.size},
+      "scan":\{{scan},"furthest_key":{key},"counts":\{"kept":0,"dropped":10,"late":2}}}
+      """,
+  )
+}
+
+// Three of the ten are late, and each file has an end that the checkpoint doesn't cover.
+fn write_ten_records() {
+  output = entry_file([:leap, :new_year, :capital_b, :b, :accented, :april, :may])
+  late = entry_file([:march_end, :older, :a])
+  write_folder(output, late)
+
+  unsaved = `{"time":"2027-06-01T00:00:00Z","id":"unsaved","action":"sign-in"}`
+  write_file("out/records.ndjson", "{output}{unsaved}\n")
+  write_file("out/late.ndjson", late + `{"time":"2027-03-01T00:00:00Z","id":"to`)
+}
+
+const receipt_for_ten = "delivered 10, late 3, outside 0\n"
+  + "sha256 d3897bd0b15f34b38ed9d7f1b9d5bd9ee5ed775057c55239826f97886c4f3f53\n"
+
+// Neither AUDIT_URL nor AUDIT_TOKEN is set.
+fn without_service(scene: fn()) { scenarios.run(main, autostart: false, scene) }
+
+// Runs the command, and expects it to leave the folder as it was.
+fn run_reader(arguments: Str) -> CommandResult {
+  had = all_files()
+  run = run_command(arguments)
+  expect all_files() == had
+  run
+}
+
+fn expect_refusal(options: Str, exit_code: Int, words: Str) {
+  run = run_reader("--deliver q.ndjson {options} out")
+  expect run.exit_code == exit_code and run.stdout == "" and run.stderr.contains(words)
+  expect read_file("q.ndjson") is none
+}
+
+test "a delivery has both files' records in order, and isn't replaced by the next" {
+  without_service(() => {
+    write_ten_records()
+    expect run_reader("--deliver all.ndjson out") == CommandResult { stdout: receipt_for_ten }
+    expect read_file("all.ndjson") == entry_file(Entry.all)
+
+    run = run_reader("--deliver all.ndjson --from 2027-05-01 out")
+    expect run.exit_code == 1 and run.stdout == "" and run.stderr.contains("already exists")
+    expect read_file("all.ndjson") == entry_file(Entry.all)
+  })
+}
+
+test "a quarter has the records from its first instant to its last" {
+  without_service(() => {
+    write_ten_records()
+    run = run_reader("--deliver q1.ndjson --from 2027-01-01 --before 2027-04-01T02:00:00+02:00 out")
+    expect run == CommandResult {
+      stdout: "delivered 6, late 2, outside 4\n"
+        + "sha256 e81a43c22ef79b9ea59b22437620d9877b64cc07acabce748ccdd39e67d1c5d2\n",
+    }
+
+    expect read_file("q1.ndjson")
+      == entry_file([:new_year, :capital_b, :a, :b, :accented, :march_end])
+  })
+}
+
+test "an empty range gives an empty file, and the receipt ends with its warnings" {
+  without_service(() => {
+    write_folder(entry_file([:capital_b, :b, :may]), "", `"has_shifted":true`)
+    run = run_reader("--deliver q3.ndjson --from 2027-07-01 --before 2027-10-01 out")
+    expect run == CommandResult {
+      stdout: "delivered 0, late 0, outside 3\n"
+        + "sha256 e3b0c44298fc1c149afbf4c8996fb92427ae41e4649b934ca495991b7852b855\n"
+        + "warning: pages shifted in the last scan, so records may be missing\n"
+        + "warning: no record is at or after --before, so the range may not be over\n",
+    }
+
+    expect read_file("q3.ndjson") == ""
+  })
+}
+
+test "an unfinished scan or a wrong line stops a delivery" {
+  without_service(() => {
+    output = entry_file([:capital_b, :b, :may])
+    write_folder(output, "", `"next_cursor":"2","has_shifted":false`)
+    expect_refusal("", 1, "unfinished")
+
+    write_folder(entry_file([:older, :b, :capital_b, :april, :may]), "")
+    expect_refusal("--before 2027-01-01", 1, "records.ndjson line 3")
+
+    b_again = `{"time":"2027-02-01T14:00:00+02:00","id":"b","action":"sign-in"}`
+    write_folder(output, "{Entry.older.line}\n{b_again}\n")
+    expect_refusal("", 1, "late.ndjson line 2")
+  })
+}
+
+test "a wrong range ends the run with 2, and names just the options at fault" {
+  without_service(() => {
+    write_ten_records()
+    for (arguments, names_from, names_before) in [
+      ("--deliver q --from 2027-01-01 --before 2026-12-31T19:00:00-05:00", true, true),
+      ("--deliver q --from 2027-04-01 --before 2027-01-01", true, true),
+      ("--deliver q --from soon --before 2027-01-01", true, false),
+      ("--deliver q --from 2027-01-01 --before 2027-02-29", false, true),
+      ("--deliver q --from soon --before later", true, true),
+      ("--from 2027-01-01", true, false),
+      ("--before 2027-01-01", false, true),
+      ("--from soon --before 2027-01-01", true, true),
+    ] {
+      run = run_reader("{arguments} out")
+      expect run.exit_code == 2 and run.stdout == "" and read_file("q") is none
+      expect run.stderr.contains("--from") == names_from
+      expect run.stderr.contains("--before") == names_before
+    }
+  })
+}
