@@ -1,3 +1,4 @@
+import file_details
 import system { FakeDisk }
 import ./archive { Archive }
 import ./samples { sample_key, sample_records }
@@ -62,4 +63,11 @@ test "an export keeps it out" {
   export_page([1], none)
   _export = Archive.open("out", "fingerprint")
   expect is_refused_with("an export is using")
+}
+
+test "the folder may be read-only" {
+  export_page([1], none)
+  for name in io.list_names("out") { file_details.chmod("out/{name}", 0o400) }
+  file_details.chmod("out", 0o500)
+  expect Finished.open("out").checkpoint.last_key == sample_key(1)
 }

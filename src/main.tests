@@ -1,5 +1,6 @@
 // These tests run the real main against a fake service, on a simulated disk, network and clock.
 import json
+import sim
 import tasks
 import server/scenarios {
   Behavior, CommandResult, FakeResponse, PeerRequest, Peers, peer_address, read_file, run_command,
@@ -776,6 +777,117 @@ test "a wrong range ends the run with 2, and names just the options at fault" {
       expect run.exit_code == 2 and run.stdout == "" and read_file("q") is none
       expect run.stderr.contains("--from") == names_from
       expect run.stderr.contains("--before") == names_before
+    }
+  })
+}
+
+test "a delivery makes no request, and doesn't wait for --rate" {
+  with_service([10, 20, 30, 40], () => {
+    Peers.arrivals = [[5, 25]]
+    expect run_export().stderr.contains(shift_warning)
+
+    (began, requests) = (Clock.now(), Peers.times.size)
+    run = run_reader("--deliver q.ndjson --rate 1 --page-size 1 out")
+    expect Clock.now() - began < 1s and Peers.times.size == requests
+    expect run.stdout.starts_with("delivered 5, late 1, outside 0\n")
+    expect run.stdout.contains("warning: pages shifted")
+    expect read_file("q.ndjson") == sample_file([10, 20, 25, 30, 40])
+
+    // A rescan finds the record that was skipped, and clears the warning.
+    expect run_export().exit_code == 0
+    expect not run_reader("--deliver out/q.ndjson out").stdout.contains("warning")
+    expect read_file("out/q.ndjson") == sample_file([5, 10, 20, 25, 30, 40])
+  })
+}
+
+test "whatever interrupts a delivery, its file is whole or missing, and the folder is as it was" {
+  without_service(() => {
+    write_ten_records()
+    had = all_files()
+    run = simulate(() => run_command("--deliver all.ndjson out"))
+    scenarios.power_loss()
+
+    if read_file("all.ndjson") is none {
+      expect run.exit_code != 0 and run.stdout == ""
+      expect run_command("--deliver all.ndjson out").stdout == receipt_for_ten
+    }
+
+    expect run.exit_code != 0 or run.stdout == receipt_for_ten
+    expect read_file("all.ndjson") == entry_file(Entry.all) and all_files() == had
+    expect scenarios.count_files_containing(Entry.older.line) == 2  // No draft is left.
+  })
+}
+
+const max_operations = 40
+
+// Pauses the command before each of its file operations in turn, and does something meanwhile.
+fn run_with_pause<T>(arguments: Str, meanwhile: concurrent fn() -> T) -> (CommandResult, T?) {
+  operation = each(1..=max_operations)
+  outcome =
+    sim.pause_at_file_operation(operation, 1m, () => run_command(arguments), _ => meanwhile())
+  if operation == max_operations { expect outcome.1 is none }  // So none was left out.
+  outcome
+}
+
+test "whenever something takes the file's name, it isn't replaced" {
+  without_service(() => {
+    write_ten_records()
+    (run, was_taken) = run_with_pause("--deliver all.ndjson out", () => {
+      is_free = read_file("all.ndjson") is none
+      if is_free { write_file("all.ndjson", "theirs") }
+      is_free
+    })
+
+    if was_taken == true {
+      expect run.exit_code == 1 and run.stdout == "" and run.stderr.contains("already exists")
+      expect read_file("all.ndjson") == "theirs"
+      expect scenarios.count_files_containing(Entry.older.line) == 1
+    } else {
+      expect run == CommandResult { stdout: receipt_for_ten }
+    }
+  })
+}
+
+test "of two deliveries at once, both succeed unless they're to the same file" {
+  other_name = each("all.ndjson", "other.ndjson")
+  without_service(() => {
+    write_ten_records()
+    runs = simulate(only: [], () => {
+      tasks.map(["all.ndjson", other_name], name => run_command("--deliver {name} out"))
+    })
+
+    refused = runs.count(run => run.exit_code == 1 and run.stderr.contains("already exists"))
+    expect refused == if other_name == "all.ndjson" { 1 } else { 0 }
+    expect runs.count(run => run == CommandResult { stdout: receipt_for_ten }) == 2 - refused
+    expect ["all.ndjson", other_name].all(name => read_file(name) == entry_file(Entry.all))
+  })
+}
+
+test "a delivery is refused at once during an export, even before its first page" {
+  with_service([1, 2], () => {
+    expect run_export().exit_code == 0
+    rescan = start_command("--rate 6 out")
+    _ = tasks.sleep(5s)
+
+    began = Clock.now()
+    expect_refusal("", 1, "an export is using")
+    expect Clock.now() - began < 100ms and rescan.wait_for_exit(1m) == 0
+  })
+}
+
+test "of a rescan and a delivery at once, one is refused, or else they take turns" {
+  with_service([2, 4, 6, 8], () => {
+    expect run_export().exit_code == 0
+    Peers.numbers = [1, 2, 4, 6, 8, 9]
+    (rescan, run) = simulate(only: [], () => {
+      tasks.all(() => run_export(), () => run_command("--deliver q.ndjson out"))
+    })
+
+    expect rescan.exit_code == 0 or (run.exit_code == 0 and rescan.stderr.contains("a delivery"))
+    match read_file("q.ndjson") {
+      some(text) => expect run.exit_code == 0
+        and (text == sample_file([2, 4, 6, 8]) or text == sample_file(Peers.numbers))
+      none => expect run.exit_code == 1 and run.stderr.contains("an export is using")
     }
   })
 }
