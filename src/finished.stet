@@ -13,6 +13,20 @@ pub type Finished {
 
 // This doesn't compare the files with the checkpoint, which is left to whoever reads them.
 pub fn Finished.open(folder: Path) -> Finished {
+  // It changes nothing, and has the lock before it reads the checkpoint.
+  claim never uses files except [files.read, io.File.lock]
+  claim before load_checkpoint {
+    any io.File.lock(file, _, _) returned _ { file.name == output_path(folder).display() }
+  }
+
+  claim if succeeds {
+    result.output.name == output_path(folder).display()
+      and result.late.name == late_path(folder).display()
+      and last load_checkpoint(folder) returned saved
+      and saved == result.checkpoint
+      and result.checkpoint.scan.next_cursor is none
+  }
+
   output = open_regular(output_path(folder))
   output.lock(wait: 0s, shared: true) catch io.Error { reason: :busy, .. } {
     fail error.other("an export is using {folder}")
@@ -28,7 +42,8 @@ pub fn Finished.open(folder: Path) -> Finished {
   Finished { output, late, checkpoint }
 }
 
-// An export takes nothing but a regular file, and reading a pipe could wait forever.
+// An export takes nothing but a regular file, and reading a pipe could wait forever. Unlike
+// `file_details.open_regular_file`, this tells a proof which file it has opened.
 fn open_regular(path: Path) -> io.File {
   file = io.open(path)
   if file.stat().kind is not :file { fail file.error(:not_file) }

@@ -4,15 +4,34 @@
 import error
 import io
 import sha256 { Sha256 }
-import system { OpenFile }
+import system
 
 const buffer_size = 64 * 1024
 
 // Until it's published, the bytes go to a hidden draft beside the name.
-pub type NewFile { folder: io.File, draft: io.File, buffer: List<u8>, hash: Sha256 }
+pub type NewFile {
+  folder: io.File,
+  draft: io.File,
+  buffer: List<u8>,
+  hash: Sha256,
+  written: ProofOnly<List<u8>>,  // all that the draft has been given
+}
+  claim if @written.size < 1 << 60 { @hash.has_input(@written) }
+
+// What the file will hold once it's published.
+pub spec fn NewFile.contents(self) -> [u8] { @written + @buffer }
 
 // Follow this with `publish`, or after any failure with `discard`.
 pub fn NewFile.create(path: Path) -> NewFile {
+  // All that it makes is a private draft for this name, which can't replace anything.
+  claim never uses files except [files.read, Disk.open_to_change, Disk.draft]
+  claim before Disk.open_to_change(at) { at is :path(opened) and opened == path }
+  claim before Disk.draft(_, name, overwrite, mode) {
+    path.name() is some(own) and name == own.bytes and overwrite is :nothing and mode == 0o600
+  }
+
+  claim if succeeds { result.contents().is_empty() }
+
   // Publishing finds this out too, but only once all the work has been done.
   if io.exists(path) { fail io.error(path, :exists) }
   if path.display().ends_with("/") { fail io.error(path, :invalid) }
@@ -29,23 +48,53 @@ pub fn NewFile.create(path: Path) -> NewFile {
     :failed(reason) => fail io.error(path, reason)
   }
 
-  NewFile { folder, draft, buffer: [], hash: Sha256.new() }
+  NewFile { folder, draft, buffer: [], hash: Sha256.new(), written: proof_only([]) }
 }
 
 pub fn NewFile.add_line(edit self, line: Str) {
+  claim never uses files except [NewFile.flush]
+  claim if succeeds { @contents() == (old self).contents() + line.bytes + ['\n'] }
+
   @buffer.extend(line)
   @buffer.push('\n')
   if @buffer.size >= buffer_size { @flush() }
 }
 
 fn NewFile.flush(edit self) {
+  // Its one write adds the buffer to the draft.
+  claim never uses files except [io.File.add]
+  claim io.File.add.calls.size <= 1
+  claim before io.File.add(file, bytes) { identical(file, old @draft) and bytes == old @buffer }
+  claim if succeeds {
+    io.File.add returned _ and @written == (old self).contents() and @buffer.is_empty()
+  }
+
   @draft.add(@buffer)
+  spec had = @hash
   @hash.add(@buffer)
+  prove if @written.size + @buffer.size < 1 << 60 { @hash.has_input(@written + @buffer) } by {
+    @hash.add_appends_input(had, @written, @buffer)
+  }
+
+  @written = proof_only(@written + @buffer)
   @buffer.clear()
 }
 
 // Gives the file its name, and returns its SHA-256 once both are on the disk.
 pub fn NewFile.publish(edit self) -> [u8; 32] {
+  // The draft only gets its name once all of it has been written and then synced.
+  claim never uses files except [NewFile.flush, io.File.sync, Disk.publish]
+  claim before NewFile.flush { io.File.sync never called }
+  claim before Disk.publish {
+    NewFile.flush returned _ and any io.File.sync(file) returned _ { identical(file, old @draft) }
+  }
+
+  claim if succeeds {
+    Disk.publish returned :done and @contents() == (old self).contents()
+  }
+
+  claim if succeeds and @contents().size < 1 << 60 { result == sha256.sha256_of(@contents()) }
+
   @flush()
   @draft.sync()
   match Disk.publish(@draft.handle, even_if_canceled: false, stays_open: false) {
@@ -56,8 +105,17 @@ pub fn NewFile.publish(edit self) -> [u8; 32] {
 
   // Some folders can't be synced at all, and `io.save` passes over those too.
   @folder.sync() catch io.Error { reason: :invalid | :unsupported, .. } {}
+  prove if @written.size < 1 << 60 { @hash.digest_spec() == sha256.sha256_of(@written) } by {
+    @hash.digest_matches_spec(@written)
+  }
+
   @hash.digest()
 }
 
 // Removes the draft, unless it's been published. If that can't be done, the next one removes it.
-pub fn NewFile.discard(self) { _ = Disk.unlink(@draft.handle) }
+pub fn NewFile.discard(self) {
+  claim never uses files except [Disk.unlink]
+  claim before Disk.unlink(handle) { identical(handle, @draft.handle) }
+
+  _ = Disk.unlink(@draft.handle)
+}
