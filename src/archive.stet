@@ -287,7 +287,7 @@ spec fn Archive.has_output(self, found: [u8], records: [Record]) -> Bool {
 }
 
 // What the two files held when they were opened.
-data Found { output: List<u8>, late: List<u8> }
+pub data Found { output: List<u8>, late: List<u8> }
 
 // Whether the two files are exactly these records, and the checkpoint and `late_keys` agree.
 spec fn Archive.has_files(self, found: Found, files: Files) -> Bool {

@@ -1,8 +1,10 @@
 // An export's folder, opened only to be read, between one scan and the next.
 import error
 import io
-import ./archive { late_path, load_checkpoint, output_path }
+import ./archive { Found, late_path, load_checkpoint, output_path }
 import ./checkpoint { Checkpoint }
+import ./model { Files }
+import ./record_reader { begins_with }
 
 // Its lock on the output file keeps exports out until it's dropped, but lets other readers in.
 pub type Finished {
@@ -48,4 +50,10 @@ fn open_regular(path: Path) -> io.File {
   file = io.open(path)
   if file.stat().kind is not :file { fail file.error(:not_file) }
   file
+}
+
+// Whether the checkpointed parts of the two files are these records, in any order.
+pub spec fn Finished.holds(self, found: Found, files: Files) -> Bool {
+  begins_with(@output.name, found.output, @checkpoint.records_size, files.output)
+    and begins_with(@late.name, found.late, @checkpoint.late_size, files.late)
 }

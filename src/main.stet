@@ -45,6 +45,11 @@ claim before Service.fetch_page(service, _) { Service.wait_one_gap(service) retu
 // Nothing else changes a file, so the claims on these three cover every write.
 claim never uses files except [files.read, Archive.open, Archive.add_page, deliver]
 
+// A delivery never opens the folder as an export does. So it can't change it, or make a request.
+claim before Archive.open {
+  any cli.read<Options>(_, _, _, _, _) returned options { options.deliver is none }
+}
+
 fn configured_service(options: Options) -> Service {
   url = settings.url("AUDIT_URL") else fail error.other("AUDIT_URL isn't set")
   Service.new(url, web.bearer_from_env("AUDIT_TOKEN", url), options.page_size, options.rate)

@@ -33,13 +33,24 @@ pub fn Range.parse(from: Text?, before: Text?) -> Range {
   range
 }
 
-pub fn Range.has(self, key: RecordKey) -> Bool { not @is_ahead_of(key) and not @is_over_by(key) }
+pub fn Range.has(self, key: RecordKey) -> Bool {
+  claim result == @covers(key)
 
-fn Range.is_ahead_of(self, key: RecordKey) -> Bool {
-  @from is some(start) and key.instant() < start
+  if @from is some(start) and key.instant() < start { return false }
+  not @is_over_by(key)
 }
 
 // Whether the range has an end, and the key is at or after it.
 pub fn Range.is_over_by(self, key: RecordKey) -> Bool {
   @before is some(end) and key.instant() >= end
+}
+
+// The rule for `has`, which doesn't rest on how an Instant is made or ordered.
+pub spec fn Range.covers(self, key: RecordKey) -> Bool {
+  (if @from is some(start) { not is_earlier(key, start) })
+    and (if @before is some(end) { is_earlier(key, end) })
+}
+
+spec fn is_earlier(key: RecordKey, bound: Instant) -> Bool {
+  key.time < bound.time or (key.time == bound.time and key.leap_nanos < bound.leap_nanos)
 }
