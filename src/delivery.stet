@@ -296,8 +296,6 @@ proof fn gives_delivery(selection: Selection, files: Files, sorted: [Record]) {
   claim is_delivery_of(selection.file.contents(), files, selection.range)
   claim selection.tally.counts(files, selection.range)
 
-  permutation_has_same_items(sorted, files.late)
-  permutation_filter(sorted, files.late, each => selection.range.covers(each.key))
   prove Delivered { records: selection.chosen }.is_right(
     selection.file.contents(),
     files,

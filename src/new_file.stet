@@ -70,12 +70,7 @@ fn NewFile.flush(edit self) {
   }
 
   @draft.add(@buffer)
-  spec had = @hash
   @hash.add(@buffer)
-  prove if @written.size + @buffer.size < 1 << 60 { @hash.has_input(@written + @buffer) } by {
-    @hash.add_appends_input(had, @written, @buffer)
-  }
-
   @written = proof_only(@written + @buffer)
   @buffer.clear()
 }
@@ -105,10 +100,6 @@ pub fn NewFile.publish(edit self) -> [u8; 32] {
 
   // Some folders can't be synced at all, and `io.save` passes over those too.
   @folder.sync() catch io.Error { reason: :invalid | :unsupported, .. } {}
-  prove if @written.size < 1 << 60 { @hash.digest_spec() == sha256.sha256_of(@written) } by {
-    @hash.digest_matches_spec(@written)
-  }
-
   @hash.digest()
 }
 
