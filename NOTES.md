@@ -25,6 +25,7 @@
 - Times are compared as instants, to the nanosecond and with leap seconds in their place, and ids by their bytes. Half a surrogate pair sorts as U+FFFD, but ids that differ only there are different records.
 - A page that's out of order is sorted. If it has a key twice, the first is kept and the rest are dropped.
 - A record is written with its fields, their order and its numbers as they came. Whitespace is removed, and a string's escapes may be spelled differently.
+- A time outside the years 0 to 9999 in UTC is malformed, even if it's a leap second.
 - A page with a malformed record, or whose `records` or `next_cursor` field is missing or repeated, stops the run, and none of it is written. So does a cursor that the run has already followed.
 - The counts only begin at zero once a scan has reached its last page. When a scan starts again, the pages that it reads again add their repeats to `dropped`. A note on standard error gives the late file's total, from all scans.
 - A scan that an earlier version started again resumes with the counts that it saved, which lack what came before that restart.
@@ -40,7 +41,7 @@
 - A folder is refused, and its records are left alone, if they have no checkpoint, don't match it, or came from another AUDIT_URL. An export cuts off whatever follows the checkpointed part of either file, and it stays off after a power cut. A delivery ignores it.
 - An export stops at its next page if either file is moved, replaced, cut or added to while it's going.
 - A folder that the program creates can only be read by its owner.
-- Memory grows with the page size, the number of late records and the cursors that a run has followed, and not with the output file.
+- An export's memory grows with the page size, the number of late records and the cursors that a run has followed, and not with the output file.
 - `--from` and `--before` take any time that a record may have, so an offset such as `+02` or `+0200` will do, and digits beyond a nanosecond are dropped.
 - `--page-size` and `--rate` have no effect on a delivery, but a value that an export would refuse still exits with 2.
 - A scan is under way from when its first page is saved until its last is. So if a rescan stopped before it saved a page, the folder is delivered as the scan before it left it.
