@@ -1,5 +1,8 @@
 # Notes
 
+## Open questions
+- Should `--replace` refuse a FILE that's one of the folder's own three files? The ticket replaces any regular file, but that would break rule 11 and lose records. So it's refused, with `already exists` and exit 1.
+
 ## Rules that must always hold
 1. Keys in the output file are strictly increasing, so no record is there twice.
 2. Merging a page after a given last key keeps exactly the records above it, and the number dropped is the page size minus the number kept.
@@ -12,7 +15,9 @@
 9. A scan that starts again loses no record, and writes none twice.
 10. A delivered file has every checkpointed record in its range exactly once, in strictly increasing order, and nothing else.
 11. A delivery, whether it succeeds, fails or is killed, never changes the folder's three files.
-12. A delivered file appears whole or not at all, never replaces anything, and is on the disk before its receipt is printed.
+12. A delivered file appears whole or not at all, and is on the disk before its receipt is printed.
+13. Without `--replace`, a delivery never replaces anything.
+14. While a file is being replaced, and after a kill, a power cut or a full disk, FILE is the whole old file or the whole new one. It's never missing.
 
 ## Other rules
 - Late records count as dropped, and a record is late only if neither file has its key.
@@ -47,5 +52,7 @@
 - A scan is under way from when its first page is saved until its last is. So if a rescan stopped before it saved a page, the folder is delivered as the scan before it left it.
 - A delivery isn't tied to a service, so it takes a folder from any AUDIT_URL, and it only needs to read the folder.
 - A delivery doesn't create the folder that FILE is to go in, and refuses a FILE that ends in a slash.
-- While one delivery is writing a FILE, another to the same name is refused at once, with `already exists`.
-- If the disk fails after FILE has got its name, the delivery exits with 1 and prints no receipt. FILE is whole, but may not survive a power cut.
+- While one delivery is writing a FILE, another to the same name is refused at once, with `already exists`, even with `--replace`.
+- `--replace` goes by what has FILE's name when the run starts. If nothing does, whatever takes the name during the run is left alone, and the delivery is refused.
+- `--replace` only changes the one name, so a hard link to the old file keeps the old contents.
+- If the disk fails after FILE has got its name, the delivery exits with 1 and prints no receipt. FILE is the whole new file, but a power cut may still remove it, or bring back the one that it replaced.
