@@ -1,7 +1,8 @@
-// A file that appears whole or not at all, only under a name that's free, and only for its owner.
-// `io.save_new_private` does that too, but needs all of the bytes in memory. These steps also need
-// no access to the rest of the file's folder.
+// A file that appears whole or not at all, and only for its owner. `io.save_new_private` and
+// `io.save_private` do that too, but need all of the bytes in memory. These steps also need no
+// access to the rest of the file's folder.
 import error
+import file_details
 import io
 import sha256 { Sha256 }
 import system
@@ -21,19 +22,28 @@ pub type NewFile {
 // What the file will hold once it's published.
 pub spec fn NewFile.contents(self) -> [u8] { @written + @buffer }
 
-// Follow this with `publish`, or after any failure with `discard`.
-pub fn NewFile.create(path: Path) -> NewFile {
-  // All that it makes is a private draft for this name, which can't replace anything.
-  claim never uses files except [files.read, Disk.open_to_change, Disk.draft]
+// Follow this with `publish`, or after any failure with `discard`. The name has to be free, unless
+// `may_replace` is set and a regular file has it now.
+pub fn NewFile.create(path: Path, may_replace: Bool = false) -> NewFile {
+  // All that it makes is a private draft for this name.
+  claim never uses files except [files.read, Disk.open_to_change, Disk.draft_in_turn]
   claim before Disk.open_to_change(at) { at is :path(opened) and opened == path }
-  claim before Disk.draft(_, name, overwrite, mode) {
-    path.name() is some(own) and name == own.bytes and overwrite is :nothing and mode == 0o600
+  claim before Disk.draft_in_turn(_, name, _, mode) {
+    path.name() is some(own) and name == own.bytes and mode == 0o600
+  }
+
+  // The draft can't replace anything, unless that's allowed and the name itself is a regular file.
+  // Even then it inherits nothing.
+  claim before Disk.draft_in_turn(_, _, overwrite, _) {
+    overwrite is :nothing or (may_replace and overwrite is :any_file and was_regular_file(path))
   }
 
   claim if succeeds { result.contents().is_empty() }
 
+  is_replacing = may_replace and file_details.metadata(path, follow: false)?.kind == :file
+
   // Publishing finds this out too, but only once all the work has been done.
-  if io.exists(path) { fail io.error(path, :exists) }
+  if not is_replacing and io.exists(path) { fail io.error(path, :exists) }
   if path.display().ends_with("/") { fail io.error(path, :invalid) }
   name = path.name() else fail io.error(path, :invalid)
 
@@ -42,13 +52,20 @@ pub fn NewFile.create(path: Path) -> NewFile {
     :failed(reason) => fail io.error(path, reason)
   }
 
-  draft = match Disk.draft(folder.handle, name.bytes, :nothing, 0o600) {
+  overwrite: system.Overwrite = if is_replacing { :any_file } else { :nothing }
+  draft = match Disk.draft_in_turn(folder.handle, name.bytes, overwrite, 0o600) {
     :ok(handle) => io.File.of(handle, path.display())
     :failed(:busy) => fail error.other("{path} already exists as another run's draft")
     :failed(reason) => fail io.error(path, reason)
   }
 
   NewFile { folder, draft, buffer: [], hash: Sha256.new(), written: proof_only([]) }
+}
+
+spec fn was_regular_file(path: Path) -> Bool {
+  any file_details.metadata(looked_at, follow) returned some(found) {
+    looked_at == path and not follow and found.kind is :file
+  }
 }
 
 pub fn NewFile.add_line(edit self, line: Str) {

@@ -1,10 +1,9 @@
-import file_details
 import system { FakeDisk }
 
 with Fs, Disk, FileInfo, FileControl = FakeDisk.new()
 
-fn save_lines(path: Path, lines: [Text]) -> [u8; 32] {
-  var file = NewFile.create(path)
+fn save_lines(path: Path, lines: [Text], may_replace: Bool = false) -> [u8; 32] {
+  var file = NewFile.create(path, may_replace)
   {
     for line in lines { file.add_line(line) }
     file.publish()
@@ -84,4 +83,86 @@ test "a folder that can't be synced doesn't stop it, but a sync that fails does"
   Fs.can_sync_folders = true
   Fs.syncs_before_failure = each(0, 1)
   expect save_lines("second", ["a"]) fails io.Error { .. }
+}
+
+// ## Replacing
+
+test "a regular file is replaced whatever its mode, and nothing of it is carried over" {
+  io.save("out", "a longer old line\n")
+  file_details.chmod("out", each(0o666, 0o444, 0o755, 0o000))
+  file_details.make_hard_link("out", "other")
+  lines: List<Text> = each([], ["a", "b"])
+
+  digest = save_lines("out", lines, may_replace: true)
+  expect io.read_text("out") == lines.map(line => line + "\n").join("")
+  expect digest == sha256.sha256(io.read("out"))
+  expect file_details.metadata("out", follow: false)?.mode == 0o600
+  expect io.list_names(".") == ["other", "out"]
+
+  file_details.chmod("other", 0o600)
+  expect io.read_text("other") == "a longer old line\n"
+}
+
+test "anything but a regular file is left alone" {
+  io.save("theirs", "old")
+  match each("folder", "pipe", "link", "dangling link", "looping link") {
+    "folder" => io.make_folders("out")
+    "pipe" => file_details.make_pipe("out", 0o600)
+    "link" => file_details.make_symlink("theirs", "out")
+    "dangling link" => file_details.make_symlink("nowhere", "out")
+    else => file_details.make_symlink("out", "out")
+  }
+
+  had = file_details.metadata("out", follow: false)
+  expect save_lines("out", ["a"], may_replace: true) fails io.Error { reason: :exists, .. }
+  expect file_details.metadata("out", follow: false) == had
+  expect io.read_text("theirs") == "old" and io.list_names(".") == ["out", "theirs"]
+}
+
+test "if the name was free, whatever takes it meanwhile still isn't replaced" {
+  var file = NewFile.create("out", may_replace: true)
+  occupy(each(Occupant.all))
+  had = file_details.metadata("out", follow: false)
+
+  expect file.publish() fails io.Error { reason: :exists, .. }
+  file.discard()
+  expect file_details.metadata("out", follow: false) == had and io.list_names(".") == ["out"]
+}
+
+test "a file that another run is replacing is taken" {
+  io.save("out", "old\n")
+  var first = NewFile.create("out", may_replace: true)
+  first.add_line("first")
+  expect NewFile.create("out", may_replace: true) fails error.Error(e)
+    and "{e}".contains("already exists")
+
+  expect io.read_text("out") == "old\n"
+  _ = first.publish()
+  expect io.read_text("out") == "first\n"
+}
+
+test "a full disk or a name that ends in a slash leaves the old file" {
+  io.save("out", "old\n")
+  expect save_lines("out/", ["a"], may_replace: true) fails io.Error { reason: :invalid, .. }
+
+  Fs.free_bytes = each(0, 10, buffer_size + 10)
+  lines: List<Text> = ["a".repeat(buffer_size), "b".repeat(100)]
+  expect save_lines("out", lines, may_replace: true) fails io.Error { reason: :full, .. }
+  expect io.read_text("out") == "old\n" and io.list_names(".") == ["out"]
+}
+
+test "after a power cut, the file is old or new, and it's new if it was published" {
+  io.save("out", "old\n")
+  Disk.power_loss_after = each(0..10)
+  digest: [u8; 32]? = save_lines("out", ["a", "b"], may_replace: true) catch _ { none }
+  Disk.restart(each(0..10))
+
+  expect io.read_text("out") == "a\nb\n" or (digest is none and io.read_text("out") == "old\n")
+}
+
+test "discarding a file whose name couldn't be synced doesn't remove it" {
+  io.save("out", "old\n")
+  Fs.syncs_before_failure = 1
+  expect save_lines("out", ["a"], may_replace: true) fails io.Error { .. }
+  expect io.read_text("out") == "a\n"
 }
