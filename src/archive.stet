@@ -30,7 +30,7 @@ pub type Archive {
 
 pub fn output_path(folder: Path) -> Path { "{folder}/records.ndjson" }
 pub fn late_path(folder: Path) -> Path { "{folder}/late.ndjson" }
-fn checkpoint_path(folder: Path) -> Path { "{folder}/checkpoint.json" }
+pub fn checkpoint_path(folder: Path) -> Path { "{folder}/checkpoint.json" }
 
 // Starts an export in the folder, or takes up the one that's there. The lock on the output file
 // keeps other runs out until the Archive is dropped.
