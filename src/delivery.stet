@@ -1,8 +1,9 @@
 // Merges a finished export's two files into one, for a range of times.
 import codec
+import error
 import io
 import ./archive { Found, mismatch }
-import ./finished { Finished }
+import ./finished { Finished, is_own_file }
 import ./lines { file_of }
 import ./merge { is_increasing }
 import ./model { Files }
@@ -27,8 +28,9 @@ type Selection {
 
 data LateLine { record: Record, number: Int }
 
-// Writes the folder's records that are in the range to a new file at `target`.
-pub fn deliver(folder: Path, range: Range, target: Path) -> Receipt {
+// Writes the folder's records that are in the range to a new file at `target`. With `may_replace`,
+// it takes the place of a regular file that's there, unless that's one of the folder's.
+pub fn deliver(folder: Path, range: Range, target: Path, may_replace: Bool = false) -> Receipt {
   // It only reads and locks the folder, and all that it writes is one new file at `target`.
   claim never uses files except [
     files.read,
@@ -68,7 +70,11 @@ pub fn deliver(folder: Path, range: Range, target: Path) -> Receipt {
   }
 
   finished = Finished.open(folder)
-  var selection = Selection { range, file: NewFile.create(target) }
+  if may_replace and is_own_file(folder, target) {
+    fail error.other("{target} already exists as one of the export's own files")
+  }
+
+  var selection = Selection { range, file: NewFile.create(target, may_replace) }
   sha256 = {
     merge_files(finished, edit selection)
     selection.file.publish()

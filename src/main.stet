@@ -1,5 +1,5 @@
 // audit-export [--page-size N] [--rate N] FOLDER
-// audit-export --deliver FILE [--from TIME] [--before TIME] FOLDER
+// audit-export --deliver FILE [--replace] [--from TIME] [--before TIME] FOLDER
 //
 // AUDIT_URL says where the service is, and AUDIT_TOKEN is the token for it. A delivery needs
 // neither.
@@ -22,6 +22,7 @@ data Options {
   page_size: PageSize = 500,  // ask for N records in each page
   rate: Rate = 300,           // make at most N requests a minute
   deliver: cli.File?,         // write the folder's records to this new file, and make no request
+  replace: Bool,              // if FILE is a regular file already, replace it in one step
   from: Text?,                // deliver only the records at or after this time
   before: Text?,              // deliver only the records earlier than this time
 }
@@ -84,7 +85,7 @@ fn report(archive: Archive) {
 
 fn run_delivery(options: Options, target: Path) -> u8 {
   range = Range.parse(options.from, options.before) catch e { return report_usage(e.message) }
-  receipt = deliver(options.folder.path(), range, target) catch e {
+  receipt = deliver(options.folder.path(), range, target, options.replace) catch e {
     return io.report(1, "audit-export: {e}")
   }
 
@@ -93,11 +94,15 @@ fn run_delivery(options: Options, target: Path) -> u8 {
 }
 
 // What's wrong with these options in a run that doesn't deliver.
-table stray_options(has_from: Bool, has_before: Bool) -> LogLine? {
-  true  | true  => "--from and --before need --deliver"
-  true  | false => "--from needs --deliver"
-  false | true  => "--before needs --deliver"
-  false | false => none
+table stray_options(has_replace: Bool, has_from: Bool, has_before: Bool) -> LogLine? {
+  true  | true  | true  => "--replace, --from and --before need --deliver"
+  true  | true  | false => "--replace and --from need --deliver"
+  true  | false | true  => "--replace and --before need --deliver"
+  true  | false | false => "--replace needs --deliver"
+  false | true  | true  => "--from and --before need --deliver"
+  false | true  | false => "--from needs --deliver"
+  false | false | true  => "--before needs --deliver"
+  false | false | false => none
 }
 
 fn report_usage(message: LogLine) -> u8 { cli.report(cli.invalid("audit-export", message)) }
@@ -105,9 +110,8 @@ fn report_usage(message: LogLine) -> u8 { cli.report(cli.invalid("audit-export",
 fn main() -> u8 {
   options = cli.read<Options>("audit-export") catch e { return cli.report(e) }
   if options.deliver is some(target) { return run_delivery(options, target.path()) }
-  if stray_options(options.from is not none, options.before is not none) is some(message) {
-    return report_usage(message)
-  }
+  stray = stray_options(options.replace, options.from is not none, options.before is not none)
+  if stray is some(message) { return report_usage(message) }
 
   service = configured_service(options) catch e { return io.report(2, "audit-export: {e}") }
   archive = export_to(options.folder.path(), service) catch e {

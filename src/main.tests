@@ -659,9 +659,10 @@ table Entry | line: Str {
 
 fn entry_file(entries: [Entry]) -> Text { entries.map(entry => "{entry.line}\n").join("") }
 
-// Writes a folder whose last key is that of `may`. `scan` is the start of the checkpoint's scan.
-fn write_folder(output: Str, late: Str, scan: Str = `"has_shifted":false`) {
-  key = `{"time":"2027-05-01T00:00:00Z","leap_nanos":0,"id":"may","escaped_id":""}`
+const may_key = `{"time":"2027-05-01T00:00:00Z","leap_nanos":0,"id":"may","escaped_id":""}`
+
+// Writes a folder whose last key is `key`. `scan` is the start of the checkpoint's scan.
+fn write_folder(output: Str, late: Str, scan: Str = `"has_shifted":false`, key: Str = may_key) {
   write_file("out/records.ndjson", output)
   write_file("out/late.ndjson", late)
   write_file(
@@ -777,6 +778,7 @@ test "a wrong range ends the run with 2, and names just the options at fault" {
       expect run.exit_code == 2 and run.stdout == "" and read_file("q") is none
       expect run.stderr.contains("--from") == names_from
       expect run.stderr.contains("--before") == names_before
+      expect not run.stderr.contains("--replace")
     }
   })
 }
@@ -889,5 +891,134 @@ test "of a rescan and a delivery at once, one is refused, or else they take turn
         and (text == sample_file([2, 4, 6, 8]) or text == sample_file(Peers.numbers))
       none => expect run.exit_code == 1 and run.stderr.contains("an export is using")
     }
+  })
+}
+
+// ## Delivering again
+
+table SignIn | time: Str {
+  dec        | "2026-12-30T08:00:00Z"
+  jan        | "2027-01-05T09:00:00Z"
+  feb        | "2027-02-10T10:00:00+01:00"
+  mar        | "2027-03-20T11:00:00Z"
+  apr        | "2027-04-02T12:00:00Z"
+}
+
+fn sign_ins(records: [SignIn]) -> Text {
+  records
+    .map(one => "\{\"time\":\"{one.time}\",\"id\":\"{one.name}\",\"action\":\"sign-in\"}\n")
+    .join("")
+}
+
+fn write_sign_ins(output: [SignIn], late: [SignIn], scan: Str = `"has_shifted":false`) {
+  key = `{"time":"2027-04-02T12:00:00Z","leap_nanos":0,"id":"apr","escaped_id":""}`
+  write_folder(sign_ins(output), sign_ins(late), scan, key)
+}
+
+const replace_q1 = "--deliver q1.ndjson --replace --from 2027-01-01 --before 2027-04-01 out"
+
+fn is_taken(run: CommandResult) -> Bool {
+  run.exit_code == 1 and run.stdout == "" and run.stderr.contains("already exists")
+}
+
+test "a file is replaced only with --replace, and even by an empty one" {
+  without_service(() => {
+    write_sign_ins([:dec, :feb, :mar, :apr], [:jan])
+    write_file("q1.ndjson", sign_ins([:feb, :mar]))
+    expect run_reader(replace_q1) == CommandResult {
+      stdout: "delivered 3, late 1, outside 2\n"
+        + "sha256 a63adf0474f4f297c36634cc1540b43e8ff4521e8fbcc95cca0352c504f30f44\n",
+    }
+
+    expect read_file("q1.ndjson") == sign_ins([:jan, :feb, :mar])
+
+    expect is_taken(run_reader("--deliver q1.ndjson --from 2027-01-01 --before 2027-04-01 out"))
+    expect read_file("q1.ndjson") == sign_ins([:jan, :feb, :mar])
+
+    run = run_reader("--deliver q1.ndjson --replace --from 2027-07-01 --before 2027-10-01 out")
+    expect run == CommandResult {
+      stdout: "delivered 0, late 0, outside 5\n"
+        + "sha256 e3b0c44298fc1c149afbf4c8996fb92427ae41e4649b934ca495991b7852b855\n"
+        + "warning: no record is at or after --before, so the range may not be over\n",
+    }
+
+    expect read_file("q1.ndjson") == ""
+  })
+}
+
+test "--replace needs no old file" {
+  without_service(() => {
+    write_sign_ins([:dec, :feb, :mar, :apr], [], `"has_shifted":true`)
+    expect run_reader(replace_q1) == CommandResult {
+      stdout: "delivered 2, late 0, outside 2\n"
+        + "sha256 62ffac9ea29813ac0229d7985da6dae275628ff0d641500ac9763e991f466bd7\n"
+        + "warning: pages shifted in the last scan, so records may be missing\n",
+    }
+
+    expect read_file("q1.ndjson") == sign_ins([:feb, :mar])
+  })
+}
+
+fn expect_old_file_stays(arguments: Str, exit_code: Int, words: Str) {
+  write_file("q1.ndjson", sign_ins([:feb, :mar]))
+  run = run_reader(arguments)
+  expect run.exit_code == exit_code and run.stdout == "" and run.stderr.contains(words)
+  expect read_file("q1.ndjson") == sign_ins([:feb, :mar])
+}
+
+test "a refusal leaves the old file as it was" {
+  without_service(() => {
+    expect_old_file_stays(replace_q1, 1, "no such file")
+
+    write_sign_ins([:dec, :feb, :mar, :apr], [:jan], `"next_cursor":"2","has_shifted":false`)
+    expect_old_file_stays(replace_q1, 1, "unfinished")
+
+    write_sign_ins([:dec, :mar, :feb, :apr], [:jan])
+    expect_old_file_stays(replace_q1, 1, "records.ndjson line 3")
+
+    write_sign_ins([:dec, :feb, :mar], [:jan])
+    expect_old_file_stays(replace_q1, 1, "doesn't match the checkpoint")
+    expect_old_file_stays("--deliver q1.ndjson --replace --from soon out", 2, "--from")
+  })
+}
+
+test "--replace leaves a folder alone" {
+  without_service(() => {
+    write_sign_ins([:dec, :feb, :mar, :apr], [:jan])
+    write_file("reports/q1.ndjson", sign_ins([:feb, :mar]))
+    expect is_taken(run_reader("--deliver {each("reports", "reports/")} --replace out"))
+    expect read_file("reports/q1.ndjson") == sign_ins([:feb, :mar])
+  })
+}
+
+test "--replace leaves the export's own files alone, but not others in its folder" {
+  without_service(() => {
+    write_ten_records()
+    for folder in ["out", "./out/../out", "/here/out"] {
+      for name in ["records.ndjson", "late.ndjson", "checkpoint.json"] {
+        expect is_taken(run_reader("--deliver {folder}/{name} --replace out"))
+      }
+    }
+
+    write_file("out/all.ndjson", "old")
+    expect run_reader("--deliver out/all.ndjson --replace out").stdout == receipt_for_ten
+    expect read_file("out/all.ndjson") == entry_file(Entry.all)
+  })
+}
+
+test "--replace without --deliver ends the run with 2, and names just the options at fault" {
+  (from, before) = (each("", "--from 2027-01-01 "), each("", "--before 2027-04-01 "))
+  with_service([1], () => {
+    run = run_reader("--replace {from}{before}out")
+    expect run.exit_code == 2 and run.stdout == "" and Peers.times.is_empty()
+    expect run.stderr.contains("--replace")
+    expect run.stderr.contains("--from") == (from != "")
+    expect run.stderr.contains("--before") == (before != "")
+  })
+}
+
+test "--help lists --replace" {
+  without_service(() => {
+    expect run_command("--help").stdout.contains("\n  --replace ")
   })
 }
