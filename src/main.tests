@@ -1022,3 +1022,56 @@ test "--help lists --replace" {
     expect run_command("--help").stdout.contains("\n  --replace ")
   })
 }
+
+test "whatever interrupts a replacement, the file is the whole old one or the whole new one" {
+  without_service(() => {
+    write_ten_records()
+    write_file("all.ndjson", "old\n")
+    had = all_files()
+    run = simulate(() => run_command("--deliver all.ndjson --replace out"))
+    is_new = read_file("all.ndjson") == entry_file(Entry.all)
+    expect is_new or read_file("all.ndjson") == "old\n"
+    expect run.exit_code != 0 or run.stdout == receipt_for_ten
+    scenarios.power_loss()
+
+    if read_file("all.ndjson") == "old\n" {
+      expect run.exit_code != 0 and run.stdout == ""
+      expect run_command("--deliver all.ndjson --replace out").stdout == receipt_for_ten
+    }
+
+    expect read_file("all.ndjson") == entry_file(Entry.all) and all_files() == had
+    expect scenarios.count_files_containing(Entry.older.line) == 2  // No draft is left.
+  })
+}
+
+test "at each step of a replacement, a reader sees the old file or the new one" {
+  without_service(() => {
+    write_ten_records()
+    write_file("all.ndjson", "old\n")
+    (run, _) = run_with_pause("--deliver all.ndjson --replace out", () => {
+      seen = read_file("all.ndjson")
+      expect seen == "old\n" or seen == entry_file(Entry.all)
+      true
+    })
+
+    expect run == CommandResult { stdout: receipt_for_ten }
+  })
+}
+
+test "two replacements at once leave the whole file of one that succeeded" {
+  has_old_file = each(true, false)
+  without_service(() => {
+    write_ten_records()
+    if has_old_file { write_file("q.ndjson", "old\n") }
+    (early, late) = simulate(only: [], () => {
+      tasks.all(
+        () => run_command("--deliver q.ndjson --replace --before 2027-04-01 out"),
+        () => run_command("--deliver q.ndjson --replace --from 2027-04-01 out"),
+      )
+    })
+
+    expect [early, late].all(run => run.exit_code == 0 or is_taken(run))
+    expect (early.exit_code == 0 and read_file("q.ndjson") == entry_file(Entry.all[..8]))
+      or (late.exit_code == 0 and read_file("q.ndjson") == entry_file([:april, :may]))
+  })
+}

@@ -41,8 +41,9 @@ def drafts():
 
 
 # Returns a delivery that has been suspended with part of its draft written.
-def suspended_delivery():
-    process = subprocess.Popen([program, "--deliver", "all.ndjson", "data"], stderr=subprocess.PIPE)
+def suspended_delivery(*options):
+    command = [program, "--deliver", "all.ndjson", *options, "data"]
+    process = subprocess.Popen(command, stderr=subprocess.PIPE)
     while not any(os.path.getsize(draft) > 0 for draft in drafts()):
         assert process.poll() is None
         time.sleep(0.001)
@@ -86,4 +87,48 @@ receipt = f"delivered {count}, late {len(late)}, outside 0\nsha256 {hashlib.sha2
 assert run("--deliver", "all.ndjson", "data").stdout == receipt
 assert read("all.ndjson") == whole and os.stat("all.ndjson").st_mode & 0o777 == 0o600
 assert not drafts()
+
+
+def replace(name, *options):
+    return run("--deliver", name, "--replace", *options, "data")
+
+
+def is_taken(result):
+    return result.returncode == 1 and result.stdout == "" and "already exists" in result.stderr
+
+
+# A read-only file is replaced by a private one, and a hard link to it keeps the old lines.
+os.chmod("all.ndjson", 0o444)
+os.link("all.ndjson", "first.ndjson")
+assert replace("all.ndjson", "--before", key(3)["time"]).returncode == 0
+assert read("all.ndjson") == lines(range(3)) and os.stat("all.ndjson").st_mode & 0o777 == 0o600
+assert read("first.ndjson") == whole
+
+# A replacement keeps a second one out, and leaves the old file if it's killed.
+with suspended_delivery("--replace") as process:
+    try:
+        second = replace("all.ndjson")
+    finally:
+        process.kill()
+assert is_taken(second) and read("all.ndjson") == lines(range(3))
+assert replace("all.ndjson").stdout == receipt and read("all.ndjson") == whole and not drafts()
+
+# Only a regular file is replaced.
+os.mkfifo("pipe")
+links = {"link": "first.ndjson", "dangling": "nowhere", "loop": "loop", "alias": "data"}
+for name, target in links.items():
+    os.symlink(target, name)
+for name in ["pipe", *links]:
+    had = os.lstat(name)
+    assert is_taken(replace(name)), name
+    assert os.path.samestat(os.lstat(name), had)
+
+# The folder's own files aren't, however they're spelled. A hard link to one is.
+os.mkdir("backup")
+for name in files:
+    os.link(f"data/{name}", f"backup/{name}")
+    assert is_taken(replace(f"alias/{name}"))
+    assert replace(f"backup/{name}").stdout == receipt
+    assert is_taken(replace(os.path.abspath(f"data/{name}")))
+
 assert {name: read(f"data/{name}") for name in os.listdir("data")} == files
