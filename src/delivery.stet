@@ -44,6 +44,11 @@ pub fn deliver(folder: Path, range: Range, target: Path, may_replace: Bool = fal
   claim NewFile.create.calls.size <= 1
   claim before NewFile.add_line { NewFile.publish never called }
 
+  // It may only replace a file if it's asked to, and has found that the file isn't the folder's.
+  claim before NewFile.create(_, is_allowed) {
+    if is_allowed { may_replace and is_own_file(folder, target) returned false }
+  }
+
   // The file that's published has each checkpointed record in the range, once and in order, and
   // nothing else. The files needn't be sound for that.
   claim before NewFile.publish(file) {

@@ -51,6 +51,11 @@ claim before Archive.open {
   any cli.read<Options>(_, _, _, _, _) returned options { options.deliver is none }
 }
 
+// Without --replace, a delivery's draft can't take the place of anything.
+claim before Disk.draft_in_turn(_, _, overwrite, _) {
+  overwrite is :nothing or any cli.read<Options>(_, _, _, _, _) returned options { options.replace }
+}
+
 fn configured_service(options: Options) -> Service {
   url = settings.url("AUDIT_URL") else fail error.other("AUDIT_URL isn't set")
   Service.new(url, web.bearer_from_env("AUDIT_TOKEN", url), options.page_size, options.rate)
