@@ -53,6 +53,6 @@
 - A delivery isn't tied to a service, so it takes a folder from any AUDIT_URL, and it only needs to read the folder.
 - A delivery doesn't create the folder that FILE is to go in, and refuses a FILE that ends in a slash.
 - While one delivery is writing a FILE, another to the same name is refused at once, with `already exists`, even with `--replace`.
-- `--replace` goes by what has FILE's name when the run starts. If nothing does, whatever takes the name during the run is left alone, and the delivery is refused.
-- `--replace` only changes the one name, so a hard link to the old file keeps the old contents.
+- `--replace` goes by what has FILE's name when the run starts. If nothing does, whatever takes the name during the run is left alone, and the delivery is refused. If a regular file does, the new file replaces whatever has the name at the end, without following a link, though a folder there stops it with exit 1.
+- `--replace` only changes the one name, so a hard link to the old file keeps the old contents. For that reason a hard link to one of the folder's three files can be replaced.
 - If the disk fails after FILE has got its name, the delivery exits with 1 and prints no receipt. FILE is the whole new file, but a power cut may still remove it, or bring back the one that it replaced.

@@ -129,6 +129,18 @@ test "if the name was free, whatever takes it meanwhile still isn't replaced" {
   expect file_details.metadata("out", follow: false) == had and io.list_names(".") == ["out"]
 }
 
+test "a link that takes the old file's place meanwhile is replaced, and not followed" {
+  io.save("out", "old\n")
+  io.save("theirs", "theirs\n")
+  var file = NewFile.create("out", may_replace: true)
+  file.add_line("ours")
+  io.remove("out")
+  file_details.make_symlink("theirs", "out")
+
+  _ = file.publish()
+  expect io.read_text("out") == "ours\n" and io.read_text("theirs") == "theirs\n"
+}
+
 test "a file that another run is replacing is taken" {
   io.save("out", "old\n")
   var first = NewFile.create("out", may_replace: true)
