@@ -20,10 +20,14 @@ shared type FakeAudit {
   refusals: List<(Int, Int)> = [],  // a position and a status, for each of the next refusals
   statuses: List<Int> = [],         // what each of the next requests gets, wherever it begins
   odd_pages: List<List<Int>> = [],  // what each of the next pages has, whatever its cursor
+  script: List<Turn> = [],          // what each of the next requests gets, in place of `numbers`
   positions: List<Int> = [],        // where each page that it sent began
   records_sent: Int = 0,
   times: List<Moment> = [],  // when each request came, even one that it refused
 }
+
+// A page that has a cursor, one that has none, or a refusal.
+type Turn = more(List<Int>) | last(List<Int>) | status(Int)
 
 FakeAudit is Peers {
   fn respond(edit self, request: PeerRequest) -> FakeResponse {
@@ -32,6 +36,7 @@ FakeAudit is Peers {
     expect request.header("authorization") == "Bearer placeholder-token"
     limit = request.query.get("limit")?.to_int() else return FakeResponse { status: 400 }
     start = (request.query.get("cursor") else "0").to_int() else return FakeResponse { status: 400 }
+    if not @script.is_empty() { return @take_turn(start) }
     if @refusals.first() is some((position, _)) and position == start {
       return FakeResponse { status: @refusals.remove(0).1 }
     }
@@ -48,6 +53,17 @@ FakeAudit is Peers {
     if not @arrivals.is_empty() { @numbers = (@numbers + @arrivals.remove(0)).sorted() }
     FakeResponse { body }
   }
+}
+
+fn FakeAudit.take_turn(edit self, start: Int) -> FakeResponse {
+  body = match @script.remove(0) {
+    :more(numbers) => sample_page(numbers, "{start + 1}")
+    :last(numbers) => sample_page(numbers, none)
+    :status(status) => return FakeResponse { status }
+  }
+
+  @positions.push(start)
+  FakeResponse { body }
 }
 
 with scenarios
@@ -1073,5 +1089,138 @@ test "two replacements at once leave the whole file of one that succeeded" {
     expect [early, late].all(run => run.exit_code == 0 or is_taken(run))
     expect (early.exit_code == 0 and read_file("q.ndjson") == entry_file(Entry.all[..8]))
       or (late.exit_code == 0 and read_file("q.ndjson") == entry_file([:april, :may]))
+  })
+}
+
+// ## Scans that stop short
+
+const short_note =
+  "audit-export: the scan stopped short of the newest record; run again to rescan\n"
+
+const shifted_line = "warning: pages shifted in the last scan, so records may be missing"
+const no_record_line = "warning: no record is at or after --before, so the range may not be over"
+
+const short_line =
+  "warning: the last scan stopped short of the newest record, so records may be missing"
+
+// Delivers the folder, and returns the lines that follow the receipt's counts and hash.
+fn warnings(options: Str = "") -> List<Text> {
+  run = run_reader("--deliver q.ndjson --replace {options} out")
+  expect run.exit_code == 0 and run.stderr == ""
+  run.stdout.lines()[2..].map(line => Text(line))
+}
+
+fn run_script(script: [Turn]) -> CommandResult {
+  Peers.script = copy script
+  run = run_export()
+  expect Peers.script.is_empty()
+  run
+}
+
+test "an empty rescan leaves a warning, and a full one clears it" {
+  with_service([10, 20, 30, 40], () => {
+    Peers.arrivals = [[5]]
+    expect run_export().stderr == shift_warning and warnings() == [shifted_line]
+
+    expect run_script([:last([])])
+      == CommandResult { stdout: "kept 0, dropped 0, late 0\n", stderr: short_note }
+    expect warnings() == [short_line] and read_file("q.ndjson") == sample_file([10, 20, 30, 40])
+
+    expect run_export().stderr == "audit-export: late.ndjson has 1 record\n"
+    expect warnings().is_empty() and read_file("q.ndjson") == sample_file([5, 10, 20, 30, 40])
+  })
+}
+
+test "a rescan is short if it had the last key only before it started again" {
+  with_service([1, 2], () => {
+    expect run_export().exit_code == 0
+    expect run_script([:more([1, 2]), :status(410), :last([])])
+      == CommandResult { stdout: "kept 0, dropped 2, late 0\n", stderr: expiry_note + short_note }
+    expect warnings() == [short_line]
+  })
+}
+
+test "a rescan isn't short if it had the last key before it was killed" {
+  with_service([1, 2], () => {
+    expect run_export().exit_code == 0
+    Peers.script = [:more([1, 2])]
+    rescan = start_command("--rate 6 out")
+    _ = tasks.sleep(15s)
+    rescan.signal(:kill)
+    expect rescan.wait_for_exit(1s) != 0 and Peers.script.is_empty()
+
+    expect run_script([:last([])]) == CommandResult { stdout: "kept 0, dropped 2, late 0\n" }
+    expect Peers.positions == [0, 0, 1] and warnings().is_empty()
+  })
+}
+
+table Month | time: Str {
+  jan       | "2026-01-10T08:00:00Z"
+  feb       | "2026-02-10T08:00:00Z"
+  mar       | "2026-03-10T08:00:00Z"
+  apr       | "2026-04-10T08:00:00Z"
+  may       | "2026-05-10T08:00:00Z"
+  odd       | "2099-01-01T00:00:00Z"
+}
+
+fn Month.json(self) -> Text { "\{\"time\":\"{@time}\",\"id\":\"{@name}\"}" }
+
+fn month_file(months: [Month]) -> Text { months.map(month => month.json() + "\n").join("") }
+
+// Writes a folder whose last scan got as far as `furthest`, as an earlier version would have.
+fn write_months(output: [Month], late: [Month], furthest: Month?, has_shifted: Bool = false) {
+  reached = if furthest is some(month) { "\"furthest_key\":{month.json()}," } else { "" }
+  write_file("out/records.ndjson", month_file(output))
+  write_file("out/late.ndjson", month_file(late))
+  write_file(
+    "out/checkpoint.json",
+    """
+      \{"source":"fingerprint","last_key":{output[output.size - 1].json()},
+      "records_size":{month_file(output).size},"late_size":{month_file(late).size},
+      "scan":\{{reached}"has_shifted":{has_shifted},"counts":\{"kept":0,"dropped":0,"late":0}}}
+      """,
+  )
+}
+
+fn expect_receipt(options: Str, lines: [Text], delivered: [Month]) {
+  expect run_reader("--deliver q.ndjson {options} out")
+    == CommandResult { stdout: lines.join("\n") + "\n" }
+  expect read_file("q.ndjson") == month_file(delivered)
+  scenarios.remove_file("q.ndjson")
+}
+
+const feb_to_may: List<Month> = [:feb, :mar, :apr, :may]
+const feb_to_may_hash = "sha256 61785229295fbc7f49f8c69b7a6e88ab8cf366995537a12e2004ab9b58a6188d"
+
+test "a short scan's warning is on every receipt, between those on shifts and on the range" {
+  without_service(() => {
+    write_months(feb_to_may, [], none)
+    expect_receipt("", ["delivered 4, late 0, outside 0", feb_to_may_hash, short_line], feb_to_may)
+
+    write_months(feb_to_may, [:jan], :mar)
+    hash = "sha256 0c0eacd911169a0c755c6c704138c66bd03cb2a2fd4fe8eb53b0fbf0765e3744"
+    expect_receipt(
+      "--before 2026-03-01",
+      ["delivered 2, late 1, outside 3", hash, short_line],
+      [:jan, :feb],
+    )
+
+    write_months(feb_to_may, [], :apr, has_shifted: true)
+    expect_receipt(
+      "--before 2026-07-01",
+      ["delivered 4, late 0, outside 0", feb_to_may_hash, shifted_line, short_line, no_record_line],
+      feb_to_may,
+    )
+  })
+}
+
+test "a scan that reached the last key gives no warning" {
+  without_service(() => {
+    write_months(feb_to_may, [:jan], :may)
+    hash = "sha256 77c2aca4a02944ea8f6e8fa4d168a332241dd4be275b80a7ba44f9b32cb3eb70"
+    expect_receipt("", ["delivered 5, late 1, outside 0", hash], [:jan, :feb, :mar, :apr, :may])
+
+    write_months(feb_to_may, [], :may)
+    expect_receipt("", ["delivered 4, late 0, outside 0", feb_to_may_hash], feb_to_may)
   })
 }
