@@ -2,7 +2,7 @@
 import json { Json }
 import ./model { Files }
 import ./lines { file_of }
-import ./record { RecordKey }
+import ./record { RecordKey, has_key }
 import ./service { Page }
 
 // The last line of the output file's first `records_size` bytes has the key `last_key`. Any bytes
@@ -52,6 +52,11 @@ pub spec fn Checkpoint.covers(self, files: Files) -> Bool {
     and @late_size == file_of(files.late).size
 }
 
+// Whether the scan has had the last key or a higher one, since it last started.
+pub spec fn Checkpoint.has_reached_newest(self) -> Bool {
+  if @last_key is some(newest) { @scan.furthest_key is some(furthest) and newest <= furthest }
+}
+
 // Whether these counts follow from `earlier` and a page that took the files from `was` to `now`.
 // They only begin at zero if no scan was under way.
 pub spec fn Scan.has_counted(self, earlier: Scan, page: Page, was: Files, now: Files) -> Bool {
@@ -73,6 +78,11 @@ fn Scan.new() -> Scan {
 }
 
 pub fn Scan.after_page(self, page: Page, counts: Counts) -> Scan {
+  // A scan only gets credit for a key that one of its own pages had.
+  claim if result.furthest_key is some(key) {
+    has_key(page.records, key) or (@next_cursor is not none and @furthest_key == key)
+  }
+
   // The page that follows a scan's last begins a new one.
   so_far = if @next_cursor is none { Scan.new() } else { self }
   var keys = page.records.map(sent => sent.key)

@@ -74,6 +74,13 @@ pub fn deliver(folder: Path, range: Range, target: Path, may_replace: Bool = fal
     }
   }
 
+  // It only lacks a warning if the last scan reached the folder's newest record.
+  claim if succeeds and result.is_clean() {
+    any Finished.open(opened) returned finished {
+      opened == folder and finished.checkpoint.has_reached_newest()
+    }
+  }
+
   finished = Finished.open(folder)
   if may_replace and is_own_file(folder, target) {
     fail error.other("{target} already exists as one of the export's own files")
@@ -259,6 +266,9 @@ pub fn Receipt.lines(self) -> List<Text> {
 }
 
 // ## Terms for the claims
+
+// Whether all that it prints is the counts and the hash.
+spec fn Receipt.is_clean(self) -> Bool { @lines().size == 2 }
 
 // A claim can only range over lists of any length if they're in a spec type.
 spec data Delivered { records: [Record] }

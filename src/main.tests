@@ -1154,6 +1154,40 @@ test "a rescan isn't short if it had the last key before it was killed" {
   })
 }
 
+type FewNumbers = List<Number> where it.size <= 3
+type DrawnTurn = more(FewNumbers) | last(FewNumbers) | expired | forbidden
+type DrawnTurns = List<DrawnTurn> where it.size <= 8
+
+test "whatever is sent, a scan is short unless it has had the newest record since its first page" (
+  turns: DrawnTurns,
+) {
+  with_service([], () => {
+    var pages = List<List<Int>>()
+    for turn in [:last([15])] + turns + [:last([])] {
+      if turn is :more(numbers) | :last(numbers) { pages.push(numbers.map(number => Int(number))) }
+      Peers.script.push(match turn {
+        :more(_) => :more(pages[pages.size - 1])
+        :last(_) => :last(pages[pages.size - 1])
+        :expired => :status(410)
+        :forbidden => :status(403)
+      })
+    }
+
+    while not Peers.script.is_empty() {
+      run = run_export()
+      sent = pages[..Peers.positions.size]
+      first_page = Peers.positions.find_last_where(position => position == 0) else panic("it began")
+      newest = sent.flat_map(page => copy page).max() else panic("the first page has a record")
+      is_short = not sent[first_page..].any(page => page.has(newest))
+
+      expect run.stderr.contains(short_note) == (run.exit_code == 0 and is_short)
+      if saved_checkpoint()?.scan.next_cursor is none {
+        expect warnings().has(short_line) == is_short
+      }
+    }
+  })
+}
+
 table Month | time: Str {
   jan       | "2026-01-10T08:00:00Z"
   feb       | "2026-02-10T08:00:00Z"
