@@ -18,6 +18,7 @@
 12. A delivered file appears whole or not at all, and is on the disk before its receipt is printed.
 13. Without `--replace`, a delivery never replaces anything.
 14. While a file is being replaced, and after a kill, a power cut or a full disk, FILE is the whole old file or the whole new one. It's never missing.
+15. A receipt has no warning only if the last scan reached the folder's newest record.
 
 ## Other rules
 - Late records count as dropped, and a record is late only if neither file has its key.
@@ -34,7 +35,7 @@
 - A page with a malformed record, or whose `records` or `next_cursor` field is missing or repeated, stops the run, and none of it is written. So does a cursor that the run has already followed.
 - The counts only begin at zero once a scan has reached its last page. When a scan starts again, the pages that it reads again add their repeats to `dropped`. A note on standard error gives the late file's total, from all scans.
 - A scan that an earlier version started again resumes with the counts that it saved, which lack what came before that restart.
-- Shifted pages and late records don't change the exit code.
+- Shifted pages, a short scan and late records don't change the exit code.
 - When a request with a cursor gets a 400, 404, 410 or 422, the scan starts again from the first page, and standard error says why. The checkpoint stays as it was until that page is saved. A second refused cursor in one run stops it, whatever the two statuses.
 - Any other refusal, such as a 401 or a 403, stops the run and keeps the cursor, so a renewed token resumes there. Any refusal of the first page stops it too.
 - The warning about shifted pages covers only the pages since the scan last started again, and starting again isn't itself a shift.

@@ -36,6 +36,13 @@ pub fn Checkpoint.is_empty(self) -> Bool {
   @last_key is none and @records_size == 0 and @late_size == 0
 }
 
+// Whether a finished scan never came to the last key, which the service should still have had.
+pub fn Checkpoint.is_scan_short(self) -> Bool {
+  newest = @last_key else return false
+  furthest = @scan.furthest_key else return true
+  furthest < newest
+}
+
 // Whether a run on this service may start here. It only starts afresh if nothing would be lost.
 pub spec fn Checkpoint.resumes(self, saved: Checkpoint?, source: Str) -> Bool {
   match saved {

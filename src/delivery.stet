@@ -15,7 +15,13 @@ import ./record_reader { RecordReader, WrongLine, begins_with }
 // The late records are among the delivered ones.
 pub data Tally { delivered: Int = 0, late: Int = 0, outside: Int = 0 }
 
-pub data Receipt { tally: Tally, sha256: [u8; 32], has_shifted: Bool, may_not_be_over: Bool }
+pub data Receipt {
+  tally: Tally,
+  sha256: [u8; 32],
+  has_shifted: Bool,
+  is_short: Bool,
+  may_not_be_over: Bool,
+}
 
 // It's offered each of the folder's records, in order, and writes those that are in the range.
 type Selection {
@@ -100,6 +106,7 @@ pub fn deliver(folder: Path, range: Range, target: Path, may_replace: Bool = fal
     tally: selection.tally,
     sha256,
     has_shifted: finished.checkpoint.scan.has_shifted,
+    is_short: finished.checkpoint.is_scan_short(),
     may_not_be_over: range.before is not none and not has_ended,
   }
 }
@@ -256,6 +263,12 @@ pub fn Receipt.lines(self) -> List<Text> {
 
   if @has_shifted {
     lines.push("warning: pages shifted in the last scan, so records may be missing")
+  }
+
+  if @is_short {
+    lines.push(
+      "warning: the last scan stopped short of the newest record, so records may be missing"
+    )
   }
 
   if @may_not_be_over {

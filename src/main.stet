@@ -85,6 +85,10 @@ fn report(archive: Archive) {
     )
   }
 
+  if archive.checkpoint.is_scan_short() {
+    io.print_error("audit-export: the scan stopped short of the newest record; run again to rescan")
+  }
+
   Console.print(scan.counts.summary())
 }
 

@@ -57,7 +57,11 @@ files["checkpoint.json"] = json.dumps({
     "last_key": key(count - 1),
     "records_size": len(files["records.ndjson"]),
     "late_size": len(files["late.ndjson"]),
-    "scan": {"has_shifted": False, "counts": {"kept": 0, "dropped": 0, "late": 0}},
+    "scan": {
+        "furthest_key": key(count - 1),
+        "has_shifted": False,
+        "counts": {"kept": 0, "dropped": 0, "late": 0},
+    },
 }).encode()
 os.mkdir("data")
 for name, contents in files.items():
