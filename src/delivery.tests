@@ -1,6 +1,7 @@
 import json
 import sha256
 import system { FakeDisk }
+import time
 import ./archive { Archive }
 import ./checkpoint { Checkpoint }
 import ./samples { sample_file, sample_key, sample_line, sample_records }
@@ -143,4 +144,20 @@ test "a full disk leaves nothing behind" {
   write_folder(sample_file([3, 4]), sample_file([2, 1]), sample_key(4))
   Fs.free_bytes = each(0, 100)
   expect refusal(Range {}).contains("the disk is full")
+}
+
+test "a scan that ended at --before covers the range, and one a nanosecond earlier doesn't" {
+  {
+    var archive = Archive.open("data", "")
+    Clock.now.answer_next(time.Timestamp.parse("2027-01-07T12:00:00Z").moment())
+    archive.add_page(Page { records: sample_records([1]), next_cursor: none })
+  }
+
+  (before, warning_count) = each(
+    ("2027-01-07T12:00:00Z", 0),
+    ("2027-01-07T14:00:00+02:00", 0),
+    ("2027-01-07T11:59:59.999999999Z", 0),
+    ("2027-01-07T12:00:00.000000001Z", 1),
+  )
+  expect deliver("data", Range.parse(none, before), "out").lines().size == 2 + warning_count
 }

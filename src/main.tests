@@ -2,6 +2,7 @@
 import json
 import sim
 import tasks
+import time
 import server/scenarios {
   Behavior, CommandResult, FakeResponse, PeerRequest, Peers, peer_address, read_file, run_command,
   set_peer, set_peer_behavior, start_command, write_file,
@@ -1256,5 +1257,42 @@ test "a scan that reached the last key gives no warning" {
 
     write_months(feb_to_may, [], :may)
     expect_receipt("", ["delivered 4, late 0, outside 0", feb_to_may_hash], feb_to_may)
+  })
+}
+
+// ## Ranges that may not be over
+
+const early_line =
+  "warning: the last scan ended earlier than --before, so the range may not be over"
+
+fn machine_time() -> Moment { scenarios.main_host().run_function(() => Clock.now()) }
+
+fn set_clock(to: Moment) { scenarios.move_clock(to - machine_time()) }
+
+test "a record that's dated far ahead doesn't hide that the range isn't over" {
+  with_service([], () => {
+    lines = [Text(`{"time":"2027-01-07T09:00:00Z","id":"a1"}`), Month.odd.json()]
+    body = json.object().raw_list("records", lines).raw("next_cursor", "null").finish()
+    set_peer_behavior("audit", Behavior { body })
+    set_clock(time.Timestamp.parse("2027-01-07T12:00:00Z").moment())
+    expect run_export() == CommandResult { stdout: "kept 2, dropped 0, late 0\n" }
+
+    for today in ["2027-01-07T13:00:00Z", "2027-05-01T00:00:00Z"] {
+      set_clock(time.Timestamp.parse(today).moment())
+      expect warnings("--before 2027-04-01") == [early_line]
+      expect warnings("--before 2027-01-07T12:00:00Z").is_empty() and warnings().is_empty()
+      expect warnings("--before 2100-01-01") == [no_record_line]
+    }
+
+    set_clock(time.Timestamp.parse("2027-04-02T00:00:00Z").moment())
+    expect run_export().exit_code == 0 and warnings("--before 2027-04-01").is_empty()
+  })
+}
+
+test "a folder from an earlier version doesn't say when its scan ended, so it gets no warning" {
+  without_service(() => {
+    write_months([:feb, :mar, :odd], [], :odd)
+    hash = "sha256 061382e43539d5ef40f805e399f40befbab0be2d37db460d20ad8df4b1e069be"
+    expect_receipt("--before 2098-01-01", ["delivered 2, late 0, outside 1", hash], [:feb, :mar])
   })
 }
