@@ -1296,3 +1296,45 @@ test "a folder from an earlier version doesn't say when its scan ended, so it ge
     expect_receipt("--before 2098-01-01", ["delivered 2, late 0, outside 1", hash], [:feb, :mar])
   })
 }
+
+type Hour = Int where 0 <= it <= 9
+type Reach = nowhere | first_page | last_page
+data TimedRun { at: Hour, reach: Reach }
+type TimedRuns = List<TimedRun> where it.size <= 4
+
+fn hour(number: Int) -> Moment { Moment.from_seconds(1_800_000_000) + 1h * number }
+
+test "whatever the dates and the clock, a receipt is only clean if a scan ended after its range" (
+  first_at: Hour,
+  runs: TimedRuns,
+  newest_at: Hour,
+  before: Hour,
+  delivered_at: Hour,
+) {
+  with_service([], () => {
+    newest = 3 * 3600 * newest_at  // Three samples share each second.
+    var ended_at = first_at, is_under_way = false
+    for run in [TimedRun { at: first_at, reach: :last_page }] + runs {
+      set_clock(hour(run.at))
+      _ = run_script(match run.reach {
+        :nowhere => [:status(403)]
+        :first_page => [:more([]), :status(403)]
+        :last_page => [:more([]), :last([newest])]
+      })
+
+      if run.reach is not :nowhere { is_under_way = run.reach is :first_page }
+      if run.reach is :last_page { ended_at = run.at }
+      if is_under_way { continue }
+
+      set_clock(hour(delivered_at))
+      printed = warnings("--before {hour(before)}")
+      if newest_at < before {
+        expect printed == [no_record_line]
+      } else if ended_at < before {
+        expect printed == [early_line]
+      } else {
+        expect printed.is_empty()
+      }
+    }
+  })
+}
