@@ -18,7 +18,7 @@
 12. A delivered file appears whole or not at all, and is on the disk before its receipt is printed.
 13. Without `--replace`, a delivery never replaces anything.
 14. While a file is being replaced, and after a kill, a power cut or a full disk, FILE is the whole old file or the whole new one. It's never missing.
-15. A receipt has no warning only if the last scan reached the folder's newest record.
+15. A receipt has no warning only if the last scan reached the folder's newest record and, where its end is known, didn't end earlier than `--before`.
 
 ## Other rules
 - Late records count as dropped, and a record is late only if neither file has its key.

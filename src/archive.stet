@@ -3,6 +3,7 @@
 import error
 import io
 import json
+import time
 import ./checkpoint { Checkpoint, Counts }
 import ./key_set { are_keys_of, first_sightings, read_keys }
 import ./lines { all_read_back, file_of }
@@ -163,6 +164,11 @@ pub fn Archive.add_page(edit self, page: Page) {
   claim @output.file.name == old @output.file.name and @late.file.name == old @late.file.name
   claim if succeeds { @checkpoint.scan.next_cursor == page.next_cursor }
 
+  // A scan's last page is saved with the time.
+  claim if succeeds and page.next_cursor is none {
+    any Clock.now() returned now { @checkpoint.scan.ended_at == time.Timestamp.of(now) }
+  }
+
   // The whole output file stays in order. It gains the records that the merge kept, and no others.
   claim every found: List<u8> {
     every written: List<Record> {
@@ -221,7 +227,7 @@ pub fn Archive.add_page(edit self, page: Page) {
     last_key: merged.kept.last()?.key else @checkpoint.last_key,
     records_size: @output.size,
     late_size: @late.size,
-    scan: @checkpoint.scan.after_page(page, counts),
+    scan: @checkpoint.scan.after_page(page, counts, Clock.now()),
   }
 
   save_checkpoint(@folder, next)

@@ -1,5 +1,6 @@
 // All that an export needs in order to carry on after its latest page.
 import json { Json }
+import time
 import ./model { Files }
 import ./lines { file_of }
 import ./record { RecordKey, has_key }
@@ -21,6 +22,7 @@ pub data Scan {
   furthest_key: RecordKey?,  // the highest that its pages have had, since it last started
   has_shifted: Bool,         // whether one of those went back over an earlier one
   counts: Counts,
+  ended_at: time.Timestamp?,  // when its last page was saved, unless an earlier version saved it
 }
 
 // The late records are among the dropped ones.
@@ -81,10 +83,10 @@ pub spec fn Scan.has_counted(self, earlier: Scan, page: Page, was: Files, now: F
 
 fn Scan.new() -> Scan {
   counts = Counts { kept: 0, dropped: 0, late: 0 }
-  Scan { next_cursor: none, furthest_key: none, has_shifted: false, counts }
+  Scan { next_cursor: none, furthest_key: none, has_shifted: false, counts, ended_at: none }
 }
 
-pub fn Scan.after_page(self, page: Page, counts: Counts) -> Scan {
+pub fn Scan.after_page(self, page: Page, counts: Counts, now: Moment) -> Scan {
   // A scan only gets credit for a key that one of its own pages had.
   claim if result.furthest_key is some(key) {
     has_key(page.records, key) or (@next_cursor is not none and @furthest_key == key)
@@ -100,6 +102,7 @@ pub fn Scan.after_page(self, page: Page, counts: Counts) -> Scan {
     furthest_key: keys.max(),
     has_shifted: so_far.has_shifted or so_far.is_overlapped_by(page),
     counts: so_far.counts.plus(counts),
+    ended_at: if page.next_cursor is none { time.Timestamp.of(now) } else { none },
   }
 }
 

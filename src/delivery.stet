@@ -20,7 +20,8 @@ pub data Receipt {
   sha256: [u8; 32],
   has_shifted: Bool,
   is_short: Bool,
-  may_not_be_over: Bool,
+  may_not_be_over: Bool,  // by the records' times
+  has_ended_early: Bool,  // by the clock
 }
 
 // It's offered each of the folder's records, in order, and writes those that are in the range.
@@ -80,10 +81,15 @@ pub fn deliver(folder: Path, range: Range, target: Path, may_replace: Bool = fal
     }
   }
 
-  // It only lacks a warning if the last scan reached the folder's newest record.
+  // It only lacks a warning if the last scan reached the folder's newest record, and isn't known to
+  // have ended before the range did.
   claim if succeeds and result.is_clean() {
     any Finished.open(opened) returned finished {
-      opened == folder and finished.checkpoint.has_reached_newest()
+      opened == folder
+        and finished.checkpoint.has_reached_newest()
+        and if finished.checkpoint.scan.ended_at is some(ended) and range.before is some(end) {
+          end.time <= ended
+        }
     }
   }
 
@@ -108,6 +114,7 @@ pub fn deliver(folder: Path, range: Range, target: Path, may_replace: Bool = fal
     has_shifted: finished.checkpoint.scan.has_shifted,
     is_short: finished.checkpoint.is_scan_short(),
     may_not_be_over: range.before is not none and not has_ended,
+    has_ended_early: finished.checkpoint.scan.ended_at is some(when) and range.ends_after(when),
   }
 }
 
@@ -273,6 +280,8 @@ pub fn Receipt.lines(self) -> List<Text> {
 
   if @may_not_be_over {
     lines.push("warning: no record is at or after --before, so the range may not be over")
+  } else if @has_ended_early {
+    lines.push("warning: the last scan ended earlier than --before, so the range may not be over")
   }
 
   lines

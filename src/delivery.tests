@@ -78,6 +78,7 @@ test "whatever pages an export got, a delivery matches a simple model" (
     has_shifted: false,
     is_short: all.any(number => number > 12),  // Each page was a scan, and the last had only 12.
     may_not_be_over: before is some(end) and all.all(number => number / 3 < end),
+    has_ended_early: before is some(end) and Clock.now() < sample_key(3 * end).time.moment(),
   }
 }
 

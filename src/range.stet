@@ -1,4 +1,5 @@
 // The times that a delivery covers, which --from and --before give.
+import time
 import ./instant { Instant }
 import ./record { RecordKey }
 
@@ -43,6 +44,11 @@ pub fn Range.has(self, key: RecordKey) -> Bool {
 // Whether the range has an end, and the key is at or after it.
 pub fn Range.is_over_by(self, key: RecordKey) -> Bool {
   @before is some(end) and key.instant() >= end
+}
+
+// Whether the range has an end, and it's later than this time.
+pub fn Range.ends_after(self, when: time.Timestamp) -> Bool {
+  @before is some(end) and Instant { time: when } < end
 }
 
 // The rule for `has`, which doesn't rest on how an Instant is made or ordered.
