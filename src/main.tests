@@ -1,4 +1,6 @@
 // These tests run the real main against a fake service, on a simulated disk, network and clock.
+import file_details
+import io
 import json
 import sim
 import tasks
@@ -1336,5 +1338,56 @@ test "whatever the dates and the clock, a receipt is only clean if a scan ended 
         expect printed.is_empty()
       }
     }
+  })
+}
+
+// ## Permissions
+
+fn make_folder(path: Path, mode: Int) {
+  scenarios.main_host().run_function(() => {
+    io.make_folders(path)
+    file_details.chmod(path, mode)
+  })
+}
+
+fn set_mode(path: Path, mode: Int) {
+  scenarios.main_host().run_function(() => file_details.chmod(path, mode))
+}
+
+fn mode_of(path: Path) -> Int? {
+  scenarios.main_host().run_function(() => file_details.metadata(path, follow: false)?.mode)
+}
+
+fn names_in(folder: Path) -> List<Text> {
+  scenarios.main_host().run_function(() => io.list_names(folder))
+}
+
+fn modes_in(folder: Path) -> List<Int?> { names_in(folder).map(name => mode_of("{folder}/{name}")) }
+
+fn set_umask(umask: Int) {
+  scenarios.main_host().edit_disk(disk => { disk.default_umask = umask })
+}
+
+test "an export's files are private in any folder, until their owner shares them" {
+  umask = each(0o022, 0o000)
+  with_service([1, 2, 3, 4, 5, 6, 7], () => {
+    set_umask(umask)
+    make_folder("out", 0o755)
+    expect run_export().exit_code == 0
+    expect mode_of("out") == 0o755 and modes_in("out") == [0o600, 0o600, 0o600]
+
+    for name in names_in("out") { set_mode("out/{name}", 0o640) }
+    Peers.numbers = [0, 1, 2, 3, 4, 5, 6, 7, 8]
+    expect run_export().stdout == "kept 1, dropped 8, late 1\n"
+    expect mode_of("out") == 0o755 and modes_in("out") == [0o640, 0o640, 0o640]
+  })
+}
+
+test "wherever an export is killed, all that it has made is private, drafts included" {
+  with_service([1, 2, 3, 4], () => {
+    set_umask(0o000)
+    make_folder("out", 0o755)
+    _ = simulate(() => run_export())
+    expect modes_in("out").all(mode => mode == 0o600)
   })
 }

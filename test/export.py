@@ -59,6 +59,12 @@ def holds(name, expected):
         return file.read() == "".join(line(number) + "\n" for number in expected)
 
 
+def modes():
+    return {os.stat(f"out/{name}").st_mode & 0o777 for name in os.listdir("out")}
+
+
+os.umask(0)
+os.mkdir("out", 0o755)
 evens = range(0, 400_000, 2)
 numbers.extend(evens)
 
@@ -70,6 +76,7 @@ for delay_ms in range(10):
             assert page_sent.acquire(timeout=60)
         time.sleep(delay_ms / 1000)
         process.kill()
+    assert modes() == {0o600}
 
 assert run_export() == "kept 200000, dropped 0, late 0\n"
 assert holds("records.ndjson", evens)
