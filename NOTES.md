@@ -19,6 +19,7 @@
 13. Without `--replace`, a delivery never replaces anything.
 14. While a file is being replaced, and after a kill, a power cut or a full disk, FILE is the whole old file or the whole new one. It's never missing.
 15. A receipt has no warning only if the last scan reached the folder's newest record and, where its end is known, didn't end earlier than `--before`.
+16. No other user can read a file that the program creates, even a temporary one, unless its owner shares it.
 
 ## Other rules
 - Late records count as dropped, and a record is late only if neither file has its key.
@@ -46,7 +47,7 @@
 - An export is refused at once if another export or a delivery is using its folder, and so is a delivery if an export is. Deliveries can share a folder.
 - A folder is refused, and its records are left alone, if they have no checkpoint, don't match it, or came from another AUDIT_URL. An export cuts off whatever follows the checkpointed part of either file, and it stays off after a power cut. A delivery ignores it.
 - An export stops at its next page if either file is moved, replaced, cut or added to while it's going.
-- A folder that the program creates can only be read by its owner.
+- A folder that the program creates can only be read by its owner. A new checkpoint.json, and its draft, take the permissions of the one that they replace.
 - An export's memory grows with the page size, the number of late records and the cursors that a run has followed, and not with the output file.
 - `--from` and `--before` take any time that a record may have, so an offset such as `+02` or `+0200` will do, and digits beyond a nanosecond are dropped.
 - `--page-size` and `--rate` have no effect on a delivery, but a value that an export would refuse still exits with 2.

@@ -7,6 +7,7 @@ import cli
 import error
 import io
 import settings
+import system
 import web
 import ./archive { Archive }
 import ./delivery { deliver }
@@ -117,6 +118,7 @@ table stray_options(has_replace: Bool, has_from: Bool, has_before: Bool) -> LogL
 fn report_usage(message: LogLine) -> u8 { cli.report(cli.invalid("audit-export", message)) }
 
 fn main() -> u8 {
+  system.private_file_modes()
   options = cli.read<Options>("audit-export") catch e { return cli.report(e) }
   if options.deliver is some(target) { return run_delivery(options, target.path()) }
   stray = stray_options(options.replace, options.from is not none, options.before is not none)
