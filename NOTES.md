@@ -41,7 +41,7 @@
 - Any other refusal, such as a 401 or a 403, stops the run and keeps the cursor, so a renewed token resumes there. Any refusal of the first page stops it too.
 - The warning about shifted pages covers only the pages since the scan last started again, and starting again isn't itself a shift.
 - A request is tried up to six times, for a minute each, after a lost connection or a 429, 500, 502, 503 or 504. A Retry-After of up to a day is waited out, and redirects aren't followed.
-- A page that's sent with no length and isn't whole JSON is taken to have been cut off. It's requested up to six times, and each of those requests has its own tries.
+- A page that's sent with no length and isn't whole JSON is taken to have been cut off, and one that's whole is accepted, even over https with no close_notify. One that's cut off is requested up to six times, and each of those requests has its own tries.
 - Requests are spaced evenly, and retries count toward the rate. A run waits one gap before its first request, so restarting it doesn't go over the rate either.
 - The token is only sent over https, or to the same machine.
 - An export is refused at once if another export or a delivery is using its folder, and so is a delivery if an export is. Deliveries can share a folder.

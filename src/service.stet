@@ -79,7 +79,7 @@ pub fn Service.fetch_page(self, cursor: Text?) -> Page {
   claim before web.Client.request(_, _, call) { call.max_body >= json.max_size }
 
   path: Url = "/records?limit={@page_size}"
-  call = web.Request { max_body: json.max_size, decompress: true }
+  call = web.Request { max_body: json.max_size, decompress: true, allow_close_delimited: true }
   var retries = backoff.Backoff.new(max_attempts, first_delay)
   loop {
     response = @api.request(path.add_query_param("cursor", cursor), call) catch e {
@@ -91,7 +91,8 @@ pub fn Service.fetch_page(self, cursor: Text?) -> Page {
       fail error.other("can't fetch a page: {e}")
     }
 
-    // If a body has no length, only its JSON shows that the connection dropped partway.
+    // If a body has no length, only its JSON shows that the connection dropped partway. That goes
+    // for https too, where a working service may leave out TLS's close_notify.
     return parse_page(response.full_body()) catch json.Error(e) {
       if response.maybe_truncated and e.cause is :not_json and retries.wait() { continue }
       fail error.other("the service sent a page that can't be read: {e}")
