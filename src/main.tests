@@ -1391,3 +1391,44 @@ test "wherever an export is killed, all that it has made is private, drafts incl
     expect modes_in("out").all(mode => mode == 0o600)
   })
 }
+
+// ## Folders that can't be synced
+
+fn is_refused_as_unsynced(run: CommandResult) -> Bool {
+  run.exit_code == 1 and run.stdout == "" and run.stderr.contains("can't be synced")
+}
+
+test "a delivery to a folder that can't be synced is refused, and leaves it as it was" {
+  (option, old_file) = each<(Str, Text?)>(("", none), ("--replace", none), ("--replace", "old\n"))
+  without_service(() => {
+    write_ten_records()
+    if old_file is some(text) { write_file("inbox/q", text) }
+    make_folder("inbox", 0o300)
+    expect is_refused_as_unsynced(run_reader("--deliver inbox/q {option} out"))
+
+    set_mode("inbox", 0o700)
+    expect read_file("inbox/q") == old_file and names_in("inbox").all(name => name == "q")
+    expect run_reader("--deliver inbox/q {option} out") == CommandResult { stdout: receipt_for_ten }
+    expect read_file("inbox/q") == entry_file(Entry.all)
+  })
+}
+
+test "so is an export that would add a name to one, before its first request" {
+  folder = each("inbox", "inbox/", "inbox/new", "inbox/new/", "/here/inbox/new/deeper")
+  with_service([1, 2], () => {
+    make_folder("inbox", 0o300)
+    expect is_refused_as_unsynced(run_command(folder)) and Peers.times.is_empty()
+
+    set_mode("inbox", 0o700)
+    expect names_in("inbox").is_empty()
+    expect run_command(folder) == CommandResult { stdout: "kept 2, dropped 0, late 0\n" }
+  })
+}
+
+test "an export's folder may be inside one, if it's there already" {
+  with_service([1, 2], () => {
+    make_folder("inbox/out", 0o700)
+    set_mode("inbox", 0o300)
+    expect run_command("inbox/out") == CommandResult { stdout: "kept 2, dropped 0, late 0\n" }
+  })
+}

@@ -135,4 +135,17 @@ for name in files:
     assert replace(f"backup/{name}").stdout == receipt
     assert is_taken(replace(os.path.abspath(f"data/{name}")))
 
+# A folder that can be written but not listed can't be synced. Root has to give up its powers for that.
+unprivileged = ["setpriv", "--bounding-set=-all", "--inh-caps=-all"] if os.geteuid() == 0 else []
+os.environ |= {"AUDIT_URL": os.environ["URL"], "AUDIT_TOKEN": "placeholder-token"}
+os.mkdir("inbox")
+os.link("first.ndjson", "inbox/old")
+for arguments in ["--deliver inbox/q data", "--deliver inbox/old --replace data", "inbox", "inbox/a/b"]:
+    os.chmod("inbox", 0o300)
+    command = [*unprivileged, program, *arguments.split()]
+    result = subprocess.run(command, capture_output=True, text=True, timeout=120)
+    os.chmod("inbox", 0o700)
+    assert result.returncode == 1 and result.stdout == "" and "can't be synced" in result.stderr, result
+    assert os.listdir("inbox") == ["old"] and os.path.samefile("inbox/old", "first.ndjson")
+
 assert {name: read(f"data/{name}") for name in os.listdir("data")} == files
