@@ -42,6 +42,12 @@ pub fn Archive.open(folder: Path, source: Str) -> Archive {
       and result.late.file.name == late_path(folder).display()
   }
 
+  // It only succeeds in a folder that can be synced, since `io.save` and an Appender pass over one
+  // that can't.
+  claim if succeeds {
+    any io.File.sync(file) returned _ { file.name == folder.display() }
+  }
+
   // It carries on from the checkpoint that was saved, unless that covers no records.
   claim if succeeds {
     last load_checkpoint(folder) returned saved and result.checkpoint.resumes(saved, source)

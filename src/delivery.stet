@@ -68,7 +68,8 @@ pub fn deliver(folder: Path, range: Range, target: Path, may_replace: Bool = fal
     }
   }
 
-  // The receipt is for that file.
+  // The receipt is for that file, and no failure to put it on the disk is passed over.
+  claim if succeeds { io.File.sync never failed }
   claim if succeeds {
     last NewFile.publish returned digest and result.sha256 == digest
   }

@@ -105,6 +105,13 @@ pub fn NewFile.publish(edit self) -> [u8; 32] {
     Disk.publish returned :done and @contents() == (old self).contents()
   }
 
+  // It only succeeds once the folder has been synced with that name in it.
+  claim if succeeds {
+    after Disk.publish returned _ {
+      any io.File.sync(file) returned _ { identical(file, old @folder) }
+    }
+  }
+
   claim if succeeds and @contents().size < 1 << 60 { result == sha256.sha256_of(@contents()) }
 
   @flush()
