@@ -15,7 +15,7 @@
 9. A scan that starts again loses no record, and writes none twice.
 10. A delivered file has every checkpointed record in its range exactly once, in strictly increasing order, and nothing else.
 11. A delivery, whether it succeeds, fails or is killed, never changes the folder's three files.
-12. A delivered file appears whole or not at all, and is on the disk before its receipt is printed.
+12. A delivered file appears whole or not at all, and its receipt is printed only once the file and its name are on the disk.
 13. Without `--replace`, a delivery never replaces anything.
 14. While a file is being replaced, and after a kill, a power cut or a full disk, FILE is the whole old file or the whole new one. It's never missing.
 15. A receipt has no warning only if the last scan reached the folder's newest record and, where its end is known, didn't end earlier than `--before`.
@@ -46,6 +46,8 @@
 - The token is only sent over https, or to the same machine.
 - An export is refused at once if another export or a delivery is using its folder, and so is a delivery if an export is. Deliveries can share a folder.
 - A folder is refused, and its records are left alone, if they have no checkpoint, don't match it, or came from another AUDIT_URL. An export cuts off whatever follows the checkpointed part of either file, and it stays off after a power cut. A delivery ignores it.
+- An export is refused if it would have to create its folder inside one that can't be synced. If its own folder is there already, only that one has to be synced.
+- A run is refused with `can't be synced` whatever the reason that the sync fails, so a failing disk gets those words too.
 - An export stops at its next page if either file is moved, replaced, cut or added to while it's going.
 - A folder that the program creates can only be read by its owner. A new checkpoint.json, and its draft, take the permissions of the one that they replace.
 - An export's memory grows with the page size, the number of late records and the cursors that a run has followed, and not with the output file.

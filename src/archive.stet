@@ -5,6 +5,7 @@ import io
 import json
 import time
 import ./checkpoint { Checkpoint, Counts }
+import ./folders { prepare_folder, sync_folder }
 import ./key_set { are_keys_of, first_sightings, read_keys }
 import ./lines { all_read_back, file_of }
 import ./lookup
@@ -45,7 +46,7 @@ pub fn Archive.open(folder: Path, source: Str) -> Archive {
   // It only succeeds in a folder that can be synced, since `io.save` and an Appender pass over one
   // that can't.
   claim if succeeds {
-    any io.File.sync(file) returned _ { file.name == folder.display() }
+    any sync_folder(opened) returned _ { opened.name == folder.display() }
   }
 
   // It carries on from the checkpoint that was saved, unless that covers no records.
@@ -61,7 +62,7 @@ pub fn Archive.open(folder: Path, source: Str) -> Archive {
   // one.
   claim never uses files except [
     files.read,
-    io.make_private_folders,
+    prepare_folder,
     io.open_appender,
     save_checkpoint,
     cut_back,
@@ -90,7 +91,7 @@ pub fn Archive.open(folder: Path, source: Str) -> Archive {
     }
   }
 
-  io.make_private_folders(folder)
+  prepare_folder(folder)
   var output = open_log(output_path(folder)), late = open_log(late_path(folder))
   saved = load_checkpoint(folder)
   if saved is none and (output.size > 0 or late.size > 0) {

@@ -130,7 +130,7 @@ test "what was cut off stays off after a power cut, even if nothing is added in 
 }
 
 test "after a power cut at any point, the checkpoint's key is in the file" {
-  Disk.power_loss_after = each(0..30)
+  Disk.power_loss_after = each(0..32)
   _ = add_pages([page_of([1, 2], "a"), page_of([2, 3, 4], none)]) catch _ {
     Checkpoint.empty(source)
   }
@@ -220,4 +220,12 @@ test "a new folder is private to its owner, and so are any new ones above it" {
   _ = Archive.open("exports/out", source)
   expect file_details.metadata("exports", follow: false)?.mode == 0o700
   expect file_details.metadata("exports/out", follow: false)?.mode == 0o700
+}
+
+test "a disk that can't sync folders is refused, and nothing is made on it" {
+  io.make_folders("old")
+  Fs.can_sync_folders = false
+  folder: Path = each<Path>("old", "new", "old/new/deeper")
+  expect Archive.open(folder, source) fails error.Error(e) and "{e}".contains("can't be synced")
+  expect io.list_names(".") == ["old"] and io.list_names("old").is_empty()
 }

@@ -4,6 +4,7 @@ import error
 import io
 import ./archive { Found, mismatch }
 import ./finished { Finished, is_own_file }
+import ./folders { sync_folder }
 import ./lines { file_of }
 import ./merge { is_increasing }
 import ./model { Files }
@@ -69,7 +70,7 @@ pub fn deliver(folder: Path, range: Range, target: Path, may_replace: Bool = fal
   }
 
   // The receipt is for that file, and no failure to put it on the disk is passed over.
-  claim if succeeds { io.File.sync never failed }
+  claim if succeeds { io.File.sync never failed and sync_folder never failed }
   claim if succeeds {
     last NewFile.publish returned digest and result.sha256 == digest
   }

@@ -6,6 +6,7 @@ import file_details
 import io
 import sha256 { Sha256 }
 import system
+import ./folders { sync_folder }
 
 const buffer_size = 64 * 1024
 
@@ -26,10 +27,15 @@ pub spec fn NewFile.contents(self) -> [u8] { @written + @buffer }
 // `may_replace` is set and a regular file has it now.
 pub fn NewFile.create(path: Path, may_replace: Bool = false) -> NewFile {
   // All that it makes is a private draft for this name.
-  claim never uses files except [files.read, Disk.open_to_change, Disk.draft_in_turn]
+  claim never uses files except [files.read, Disk.open_to_change, sync_folder, Disk.draft_in_turn]
   claim before Disk.open_to_change(at) { at is :path(opened) and opened == path }
   claim before Disk.draft_in_turn(_, name, _, mode) {
     path.name() is some(own) and name == own.bytes and mode == 0o600
+  }
+
+  // It's only made in a folder that can be synced.
+  claim before Disk.draft_in_turn(handle, _, _, _) {
+    any sync_folder(folder) returned _ { identical(folder.handle, handle) }
   }
 
   // The draft can't replace anything, unless that's allowed and the name itself is a regular file.
@@ -51,6 +57,9 @@ pub fn NewFile.create(path: Path, may_replace: Bool = false) -> NewFile {
     :ok(handle) => io.File.of(handle, path.display())
     :failed(reason) => fail io.error(path, reason)
   }
+
+  // Publishing would only find this out once the name had changed.
+  sync_folder(folder)
 
   overwrite: system.Overwrite = if is_replacing { :any_file } else { :nothing }
   draft = match Disk.draft_in_turn(folder.handle, name.bytes, overwrite, 0o600) {
@@ -95,7 +104,7 @@ fn NewFile.flush(edit self) {
 // Gives the file its name, and returns its SHA-256 once both are on the disk.
 pub fn NewFile.publish(edit self) -> [u8; 32] {
   // The draft only gets its name once all of it has been written and then synced.
-  claim never uses files except [NewFile.flush, io.File.sync, Disk.publish]
+  claim never uses files except [NewFile.flush, io.File.sync, Disk.publish, sync_folder]
   claim before NewFile.flush { io.File.sync never called }
   claim before Disk.publish {
     NewFile.flush returned _ and any io.File.sync(file) returned _ { identical(file, old @draft) }
@@ -108,7 +117,7 @@ pub fn NewFile.publish(edit self) -> [u8; 32] {
   // It only succeeds once the folder has been synced with that name in it.
   claim if succeeds {
     after Disk.publish returned _ {
-      any io.File.sync(file) returned _ { identical(file, old @folder) }
+      any sync_folder(folder) returned _ { identical(folder, old @folder) }
     }
   }
 
@@ -122,8 +131,7 @@ pub fn NewFile.publish(edit self) -> [u8; 32] {
     :timed_out | :canceled | :malformed => fail @draft.error(:other)
   }
 
-  // Some folders can't be synced at all, and `io.save` passes over those too.
-  @folder.sync() catch io.Error { reason: :invalid | :unsupported, .. } {}
+  sync_folder(@folder)
   @hash.digest()
 }
 

@@ -68,7 +68,7 @@ test "a full disk, a missing folder or a name that ends in a slash leaves nothin
 }
 
 test "after a power cut, the file is whole or missing, and it's there if it was published" {
-  Disk.power_loss_after = each(0..10)
+  Disk.power_loss_after = each(0..11)
   digest: [u8; 32]? = save_lines("out", ["a", "b"]) catch _ { none }
   Disk.restart(each(0..10))
 
@@ -76,13 +76,22 @@ test "after a power cut, the file is whole or missing, and it's there if it was 
   expect io.read_text("out") == "a\nb\n"
 }
 
-test "a folder that can't be synced doesn't stop it, but a sync that fails does" {
-  Fs.can_sync_folders = false
-  _ = save_lines("first", ["a"])
+test "a disk that can't sync folders is refused at the start, and so is one that's failing" {
+  if each(true, false) { Fs.can_sync_folders = false } else { Fs.syncs_before_failure = 0 }
+  expect NewFile.create("out") fails error.Error(e) and "{e}".contains("can't be synced")
+  expect io.list_names(".").is_empty()
+}
 
-  Fs.can_sync_folders = true
-  Fs.syncs_before_failure = each(0, 1)
-  expect save_lines("second", ["a"]) fails io.Error { .. }
+test "the draft's sync stops it if it fails" {
+  var file = NewFile.create("out")
+  Fs.syncs_before_failure = 0
+  expect file.publish() fails io.Error { .. }
+}
+
+test "so does the folder's, whatever the reason" {
+  var file = NewFile.create("out")
+  if each(true, false) { Fs.can_sync_folders = false } else { Fs.syncs_before_failure = 1 }
+  expect file.publish() fails error.Error(e) and "{e}".contains("can't be synced")
 }
 
 // ## Replacing
@@ -165,7 +174,7 @@ test "a full disk or a name that ends in a slash leaves the old file" {
 
 test "after a power cut, the file is old or new, and it's new if it was published" {
   io.save("out", "old\n")
-  Disk.power_loss_after = each(0..10)
+  Disk.power_loss_after = each(0..11)
   digest: [u8; 32]? = save_lines("out", ["a", "b"], may_replace: true) catch _ { none }
   Disk.restart(each(0..10))
 
@@ -174,7 +183,7 @@ test "after a power cut, the file is old or new, and it's new if it was publishe
 
 test "discarding a file whose name couldn't be synced doesn't remove it" {
   io.save("out", "old\n")
-  Fs.syncs_before_failure = 1
-  expect save_lines("out", ["a"], may_replace: true) fails io.Error { .. }
+  Fs.syncs_before_failure = 2
+  expect save_lines("out", ["a"], may_replace: true) fails error.Error(_)
   expect io.read_text("out") == "a\n"
 }
