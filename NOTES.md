@@ -1,7 +1,7 @@
 # Notes
 
 ## Open questions
-- Should `--replace` refuse a FILE that's one of the folder's own three files? The ticket replaces any regular file, but that would break rule 11 and lose records. So it's refused, with `already exists` and exit 1.
+- Should an export be refused if it would create its folder inside one that can't be synced, as in `inbox/new`? The ticket only says "an export into such a folder". A power cut could undo the whole new folder, so it's refused. If the export's folder is there already, only that one has to be synced.
 
 ## Rules that must always hold
 1. Keys in the output file are strictly increasing, so no record is there twice.
@@ -20,6 +20,7 @@
 14. While a file is being replaced, and after a kill, a power cut or a full disk, FILE is the whole old file or the whole new one. It's never missing.
 15. A receipt has no warning only if the last scan reached the folder's newest record and, where its end is known, didn't end earlier than `--before`.
 16. No other user can read a file that the program creates, even a temporary one, unless its owner shares it.
+17. `--replace` refuses a FILE that's one of the folder's own three files, with `already exists` and exit 1.
 
 ## Other rules
 - Late records count as dropped, and a record is late only if neither file has its key.
@@ -46,7 +47,6 @@
 - The token is only sent over https, or to the same machine.
 - An export is refused at once if another export or a delivery is using its folder, and so is a delivery if an export is. Deliveries can share a folder.
 - A folder is refused, and its records are left alone, if they have no checkpoint, don't match it, or came from another AUDIT_URL. An export cuts off whatever follows the checkpointed part of either file, and it stays off after a power cut. A delivery ignores it.
-- An export is refused if it would have to create its folder inside one that can't be synced. If its own folder is there already, only that one has to be synced.
 - A run is refused with `can't be synced` whatever the reason that the sync fails, so a failing disk gets those words too.
 - An export stops at its next page if either file is moved, replaced, cut or added to while it's going.
 - A folder that the program creates can only be read by its owner. A new checkpoint.json, and its draft, take the permissions of the one that they replace.
