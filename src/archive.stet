@@ -11,7 +11,7 @@ import ./lines { all_read_back, file_of }
 import ./lookup
 import ./merge { is_increasing, merge }
 import ./model { Files }
-import ./record { Record, RecordKey }
+import ./record { Record, RecordKey, has_key }
 import ./record_log { append, cut_back, has_lines, is_synced_at, open_log }
 import ./service { Page }
 
@@ -170,6 +170,12 @@ pub fn Archive.add_page(edit self, page: Page) {
   claim @folder == old @folder and @checkpoint.source == old @checkpoint.source
   claim @output.file.name == old @output.file.name and @late.file.name == old @late.file.name
   claim if succeeds { @checkpoint.scan.next_cursor == page.next_cursor }
+
+  // A scan only gets credit for a key that one of its own pages had.
+  claim if succeeds and @checkpoint.scan.furthest_key is some(key) {
+    earlier = old @checkpoint.scan
+    has_key(page.records, key) or (earlier.next_cursor is not none and earlier.furthest_key == key)
+  }
 
   // A scan's last page is saved with the time.
   claim if succeeds and page.next_cursor is none {

@@ -3,7 +3,7 @@ import json { Json }
 import time
 import ./model { Files }
 import ./lines { file_of }
-import ./record { RecordKey, has_key }
+import ./record { RecordKey }
 import ./service { Page }
 
 // The last line of the output file's first `records_size` bytes has the key `last_key`. Any bytes
@@ -87,11 +87,6 @@ fn Scan.new() -> Scan {
 }
 
 pub fn Scan.after_page(self, page: Page, counts: Counts, now: Moment) -> Scan {
-  // A scan only gets credit for a key that one of its own pages had.
-  claim if result.furthest_key is some(key) {
-    has_key(page.records, key) or (@next_cursor is not none and @furthest_key == key)
-  }
-
   // The page that follows a scan's last begins a new one.
   so_far = if @next_cursor is none { Scan.new() } else { self }
   var keys = page.records.map(sent => sent.key)
