@@ -6,68 +6,13 @@ import sim
 import tasks
 import time
 import server/scenarios {
-  Behavior, CommandResult, FakeResponse, PeerRequest, Peers, peer_address, read_file, run_command,
-  set_peer, set_peer_behavior, start_command, write_file,
+  Behavior, CommandResult, Peers, peer_address, read_file, run_command, set_peer, set_peer_behavior,
+  start_command, write_file,
 }
 import ./record { RecordKey }
-import ./samples { sample_file, sample_line, sample_page }
+import ./samples { sample_file, sample_line }
+import ./scenes/fake_audit { FakeAudit, Turn }
 import ./checkpoint
-
-// ## The fake service
-
-// Its cursor is a position in `numbers`, so an insertion shifts the pages after it.
-shared type FakeAudit {
-  numbers: List<Int> = [],
-  arrivals: List<List<Int>> = [],   // what's inserted after each of the next requests
-  last_seen: List<Int> = [],        // what it had when it sent its latest page
-  refusals: List<(Int, Int)> = [],  // a position and a status, for each of the next refusals
-  statuses: List<Int> = [],         // what each of the next requests gets, wherever it begins
-  odd_pages: List<List<Int>> = [],  // what each of the next pages has, whatever its cursor
-  script: List<Turn> = [],          // what each of the next requests gets, in place of `numbers`
-  positions: List<Int> = [],        // where each page that it sent began
-  records_sent: Int = 0,
-  times: List<Moment> = [],  // when each request came, even one that it refused
-}
-
-// A page that has a cursor, one that has none, or a refusal.
-type Turn = more(List<Int>) | last(List<Int>) | status(Int)
-
-FakeAudit is Peers {
-  fn respond(edit self, request: PeerRequest) -> FakeResponse {
-    @times.push(request.at)
-    expect request.route == ["GET", "records"]
-    expect request.header("authorization") == "Bearer placeholder-token"
-    limit = request.query.get("limit")?.to_int() else return FakeResponse { status: 400 }
-    start = (request.query.get("cursor") else "0").to_int() else return FakeResponse { status: 400 }
-    if not @script.is_empty() { return @take_turn(start) }
-    if @refusals.first() is some((position, _)) and position == start {
-      return FakeResponse { status: @refusals.remove(0).1 }
-    }
-
-    status = if @statuses.is_empty() { 200 } else { @statuses.remove(0) }
-    if status != 200 { return FakeResponse { status } }
-
-    end = min(start + limit, @numbers.size)
-    sent = if @odd_pages.is_empty() { copy @numbers[start..end] } else { @odd_pages.remove(0) }
-    body = sample_page(sent, if end < @numbers.size { "{end}" } else { none })
-    @positions.push(start)
-    @records_sent += sent.size
-    @last_seen = @numbers
-    if not @arrivals.is_empty() { @numbers = (@numbers + @arrivals.remove(0)).sorted() }
-    FakeResponse { body }
-  }
-}
-
-fn FakeAudit.take_turn(edit self, start: Int) -> FakeResponse {
-  body = match @script.remove(0) {
-    :more(numbers) => sample_page(numbers, "{start + 1}")
-    :last(numbers) => sample_page(numbers, none)
-    :status(status) => return FakeResponse { status }
-  }
-
-  @positions.push(start)
-  FakeResponse { body }
-}
 
 with scenarios
 with Peers = FakeAudit {}
@@ -114,7 +59,7 @@ test "a service with no records gives an empty file" {
 
 test "records that arrive ahead of the export are kept, and repeats are dropped" {
   with_service([10, 20, 30, 40, 50], () => {
-    Peers.arrivals = [[5, 35, 60]]
+    Peers.script = [:page_then([5, 35, 60])]
     expect run_export()
       == CommandResult { stdout: "kept 7, dropped 1, late 0\n", stderr: shift_warning }
     expect output_text() == sample_file([10, 20, 30, 35, 40, 50, 60])
@@ -123,7 +68,7 @@ test "records that arrive ahead of the export are kept, and repeats are dropped"
 
 test "a record that turns up behind the checkpoint goes to the late file" {
   with_service([10, 20, 30, 40], () => {
-    Peers.arrivals = [[5, 25]]
+    Peers.script = [:page_then([5, 25])]
     expect run_export() == CommandResult {
       stdout: "kept 4, dropped 2, late 1\n",
       stderr: "audit-export: late.ndjson has 1 record\n" + shift_warning,
@@ -194,18 +139,14 @@ type Number = Int where 0 <= it < 30
 type Batches = List<List<Number>> where it.size <= 6
 
 test "a skip is always reported, and a rescan finds it" (batches: Batches) {
-  var taken = Set.of([4, 8, 12, 16, 20, 24, 28])
-  with_service(taken.keys(), () => {
-    for batch in batches {
-      Peers.arrivals.push(batch.map(number => Int(number)).filter(number => taken.add(number)))
-    }
-
+  with_service([4, 8, 12, 16, 20, 24, 28], () => {
+    Peers.script = batches.map(batch => Turn.page_then(batch.map(number => Int(number))))
     run = run_export()
     written = (output_text() else "") + (late_text() else "")
     is_complete = Peers.last_seen.all(number => written.contains(sample_line(number)))
     expect run.exit_code == 0 and is_complete == not run.stderr.contains(shift_warning)
 
-    Peers.arrivals = []
+    Peers.script = []
     expect not run_export().stderr.contains(shift_warning)
     both_files = (output_text() else "") + (late_text() else "")
     expect both_files.lines().sorted() == sample_file(Peers.numbers).lines().sorted()
@@ -217,8 +158,9 @@ test "a skip is always reported, and a rescan finds it" (batches: Batches) {
 test "requests are spaced for --rate, or for the service's 300 a minute" {
   (option, rate) = each(("", 300), ("--rate 1", 1), ("--rate 7", 7), ("--rate 600", 600))
   with_service([1, 2, 3, 4, 5, 6], () => {
-    Peers.refusals = [(2, 503), (4, 410)]  // A retry counts too, and so does starting again.
-    expect run_command("{option} --page-size 1 out").exit_code == 0
+    // A retry counts too, and so does starting again.
+    Peers.script = [:page, :page, :status(503), :page, :page, :status(410)]
+    expect run_command("{option} --page-size 1 out").exit_code == 0 and Peers.refused_at == [2, 4]
 
     gaps = gaps_between(Peers.times)
     expect gaps.size == 11 and gaps.all(gap => gap * rate >= 1m)
@@ -245,10 +187,10 @@ test "however each run on a folder ends, the requests of all of them keep to the
 ) {
   with_service([1, 2], () => {
     for ending in endings + [:finished] {
-      Peers.refusals = match ending {
+      Peers.script = match ending {
         :finished => []
-        :refused_at_first => [(0, 403)]
-        :refused_later => [(1, 403)]
+        :refused_at_first => [:status(403)]
+        :refused_later => [:page, :status(403)]
       }
 
       _ = run_command("--rate {rate} --page-size 1 out")
@@ -316,7 +258,7 @@ test "whatever interrupts an export, resuming it gives the same file" {
 
 test "whatever interrupts an export of shifting pages, each record ends up in one file, once" {
   with_service([10, 20, 30, 40, 50], () => {
-    Peers.arrivals = [[5, 25, 60]]
+    Peers.script = [:page_then([5, 25, 60])]
     _ = simulate(() => run_export())
     expect_checkpoint_is_in_file()
 
@@ -332,9 +274,8 @@ test "whatever interrupts an export of shifting pages, each record ends up in on
 
 test "whatever interrupts the recovery from a crash, the next run gives the same files" {
   with_service([10, 20, 30, 40, 50], () => {
-    Peers.arrivals = [[5, 25]]
-    Peers.refusals = [(6, 403)]
-    expect run_export().exit_code == 1
+    Peers.script = [:page_then([5, 25]), :page, :status(403)]
+    expect run_export().exit_code == 1 and Peers.refused_at == [6]
 
     // The crash left a record that no checkpoint covers, and a torn end in each file.
     write_file("out/records.ndjson", sample_file([10, 20, 30, 40, 50]) + `{"time":"20`)
@@ -354,47 +295,48 @@ test "whatever interrupts the recovery from a crash, the next run gives the same
 
 test "a resumed export asks for no page twice, and counts the whole scan" {
   with_service([1, 2, 3, 4, 5, 6, 7], () => {
-    Peers.refusals = [(6, 403)]
+    Peers.script = [:page, :page, :status(403)]
     expect run_export().exit_code == 1
     expect run_export() == CommandResult { stdout: "kept 7, dropped 0, late 0\n" }
-    expect Peers.positions == [0, 3, 6]
+    expect Peers.positions == [0, 3, 6] and Peers.refused_at == [6]
   })
 }
 
 test "if the saved cursor has expired, the last key is enough to resume" {
   with_service([1, 2, 3, 4, 5, 6, 7], () => {
-    Peers.refusals = [(6, 403), (6, 410)]
+    Peers.script = [:page, :page, :status(403), :status(410)]
     expect run_export().exit_code == 1
     expect run_export()
       == CommandResult { stdout: "kept 7, dropped 6, late 0\n", stderr: expiry_note }
 
-    expect output_text() == sample_file([1, 2, 3, 4, 5, 6, 7])
+    expect output_text() == sample_file([1, 2, 3, 4, 5, 6, 7]) and Peers.refused_at == [6, 6]
   })
 }
 
 test "a service that fails every other request doesn't stop a long export" {
   numbers = List.filled_by(100, number => number)
   with_service(numbers, () => {
-    Peers.refusals = numbers.map(position => (position, 503))
+    for _ in numbers { Peers.script.append([:status(503), :page]) }
     expect run_command("--page-size 1 out").stdout == "kept 100, dropped 0, late 0\n"
+    expect Peers.refused_at == numbers
   })
 }
 
 test "a run gives up when a second cursor expires" {
   with_service([1, 2, 3, 4], () => {
-    Peers.refusals = [(3, 410), (3, 410)]
+    Peers.script = [:page, :status(410), :page, :status(410)]
     run = run_export()
     expect run.exit_code == 1 and run.stderr.ends_with("the cursor has expired\n")
-    expect Peers.positions == [0, 0]
+    expect Peers.positions == [0, 0] and Peers.refused_at == [3, 3]
   })
 }
 
 test "a 410 on the first page is a refusal, since there's no cursor to expire" {
   with_service([1, 2], () => {
-    Peers.refusals = [(0, 410)]
+    Peers.script = [:status(410)]
     run = run_export()
     expect run.exit_code == 1 and run.stderr.contains("410") and not run.stderr.contains("expired")
-    expect Peers.times.size == 1
+    expect Peers.times.size == 1 and Peers.refused_at == [0]
   })
 }
 
@@ -470,20 +412,21 @@ test "a wrong option or setting ends the run with 2" {
 
 test "the counts carry on when a scan starts again, and that isn't a shift" {
   with_service([1, 2, 3, 4, 5, 6, 7], () => {
-    Peers.refusals = [(6, 410)]
+    Peers.script = [:page, :page, :status(410)]
     expect run_export()
       == CommandResult { stdout: "kept 7, dropped 6, late 0\n", stderr: expiry_note }
+    expect Peers.refused_at == [6]
   })
 }
 
 test "a late record is still counted after the scan starts again, but not by the next scan" {
   with_service([1, 2, 3, 4, 5, 6, 7], () => {
-    Peers.odd_pages = [[1, 3, 4], [2, 5, 6]]
-    Peers.refusals = [(6, 410)]
+    Peers.script = [:more([1, 3, 4]), :more([2, 5, 6]), :status(410)]
     late_note = "audit-export: late.ndjson has 1 record\n"
     expect run_export()
       == CommandResult { stdout: "kept 6, dropped 7, late 1\n", stderr: expiry_note + late_note }
     expect output_text() == sample_file([1, 3, 4, 5, 6, 7]) and late_text() == sample_file([2])
+    expect Peers.refused_at == [6]
 
     expect run_export()
       == CommandResult { stdout: "kept 0, dropped 7, late 0\n", stderr: late_note }
@@ -501,21 +444,21 @@ fn all_files() -> List<Text?> {
 test "if the saved cursor is refused, the scan starts again" {
   status = each(400, 404, 422)
   with_service([1, 2, 3, 4, 5, 6, 7], () => {
-    Peers.refusals = [(3, 403), (3, status)]
+    Peers.script = [:page, :status(403), :status(status)]
     expect run_export().exit_code == 1
     expect run_export()
       == CommandResult { stdout: "kept 7, dropped 3, late 0\n", stderr: refusal_note(status) }
-    expect output_text() == sample_file([1, 2, 3, 4, 5, 6, 7])
+    expect output_text() == sample_file([1, 2, 3, 4, 5, 6, 7]) and Peers.refused_at == [3, 3]
   })
 }
 
 test "if the first page is refused too, the folder stays as it was" {
   with_service([1, 2, 3, 4, 5, 6, 7], () => {
-    Peers.refusals = [(3, 403), (3, 400), (0, 400)]
+    Peers.script = [:page, :status(403), :status(400), :status(400)]
     expect run_export().exit_code == 1
 
     had = all_files()
-    expect run_export().exit_code == 1 and Peers.refusals.is_empty() and all_files() == had
+    expect run_export().exit_code == 1 and Peers.refused_at == [3, 3, 0] and all_files() == had
     expect run_export() == CommandResult { stdout: "kept 7, dropped 0, late 0\n" }
     expect Peers.positions == [0, 3, 6]
   })
@@ -523,72 +466,65 @@ test "if the first page is refused too, the folder stays as it was" {
 
 test "a second refused cursor ends the run, and the next run begins there" {
   with_service([1, 2, 3, 4, 5, 6, 7], () => {
-    Peers.refusals = [(6, 410), (3, 422)]
+    Peers.script = [:page, :page, :status(410), :page, :status(422)]
     expect run_export() == CommandResult {
       exit_code: 1,
       stderr: expiry_note + "audit-export: the service refused the cursor (422)\n",
     }
 
     expect run_export() == CommandResult { stdout: "kept 7, dropped 6, late 0\n" }
-    expect Peers.positions == [0, 3, 0, 3, 6]
+    expect Peers.positions == [0, 3, 0, 3, 6] and Peers.refused_at == [6, 3]
   })
 }
 
 test "a refused token ends the run, and the next run begins at the same cursor" {
   with_service([1, 2, 3, 4, 5, 6, 7], () => {
-    Peers.refusals = [(3, 401)]
+    Peers.script = [:page, :status(401)]
     expect run_export().exit_code == 1 and Peers.times.size == 2
     expect run_export() == CommandResult { stdout: "kept 7, dropped 0, late 0\n" }
-    expect Peers.positions == [0, 3, 6]
+    expect Peers.positions == [0, 3, 6] and Peers.refused_at == [3]
   })
 }
 
 test "of all the refusals of a cursor, only a 400, 404, 410 or 422 starts the scan again" {
   status = each(400..600)
   with_service([1, 2, 3, 4], () => {
-    Peers.refusals = [(3, status)]
+    Peers.script = [:page, :status(status)]
     outcome = (run_export().exit_code, Peers.positions)
-    expect outcome == match status {
-      400 | 404 | 410 | 422 => (0, [0, 0, 3])
-      429 | 500 | 502 | 503 | 504 => (0, [0, 3])
-      else => (1, [0])
-    }
+    expect Peers.refused_at == [3]
+      and outcome == match status {
+        400 | 404 | 410 | 422 => (0, [0, 0, 3])
+        429 | 500 | 502 | 503 | 504 => (0, [0, 3])
+        else => (1, [0])
+      }
   })
 }
 
-// Three of the cases are pages, so that runs often get somewhere.
-table Reply     | status: Int | is_about_cursor: Bool {
-  page          | 200         | false
-  another_page  | 200         | false
-  a_third_page  | 200         | false
-  bad_request   | 400         | true
-  unauthorized  | 401         | false
-  forbidden     | 403         | false
-  not_found     | 404         | true
-  gone          | 410         | true
-  unprocessable | 422         | true
-}
+type TurnCount = Int where 0 <= it <= 12
 
-type Replies = List<Reply> where it.size <= 12
-
-test "whatever the service refuses, each run goes where a simple model does" (replies: Replies) {
+test "whatever the service refuses, each run goes where a simple model does" (count: TurnCount) {
+  // Three of the choices are pages, so that runs often get somewhere.
+  choices = List.filled(3, Turn.page) + [400, 401, 403, 404, 410, 422].map(n => Turn.status(n))
+  script = List.filled_by(count, _ => sim.one_of(choices))
   with_service([1, 2, 3, 4, 5, 6, 7], () => {
-    Peers.statuses = replies.map(reply => reply.status)
+    Peers.script = script
     var requests = 0, saved = 0, positions = List<Int>()
     while saved < 7 {
       var next = saved, notes = List<Text>()
       while next < 7 {
-        reply = replies.get(requests) else Reply.page
+        turn = script.get(requests) else Turn.page
         requests += 1
-        if reply.status == 200 {
-          positions.push(next)
-          next += 3
-          saved = next
-        } else if reply.is_about_cursor and next > 0 and notes.is_empty() {
-          notes.push(if reply is :gone { expiry_note } else { refusal_note(reply.status) })
-          next = 0
-        } else {
-          break
+        match turn {
+          :page => {
+            positions.push(next)
+            next += 3
+            saved = next
+          }
+          :status(status) if status is 400 | 404 | 410 | 422 and next > 0 and notes.is_empty() => {
+            notes.push(if status == 410 { expiry_note } else { refusal_note(status) })
+            next = 0
+          }
+          else => break
         }
       }
 
@@ -605,32 +541,23 @@ test "whatever the service refuses, each run goes where a simple model does" (re
 
 fn line_count(text: Text?) -> Int { (text else "").count("\n") }
 
-// A page is followed by the arrival of a record, unless the service has that one already.
-type Answer = page(Number) | expired | forbidden
-type Answers = List<Answer> where it.size <= 12
-
 test "however a scan is stopped or started again, it counts what the files gained" (
-  answers: Answers,
+  count: TurnCount,
 ) {
-  var taken = Set.of([4, 8, 12, 16, 20, 24, 28])
-  with_service(taken.keys(), () => {
-    for answer in answers {
-      Peers.statuses.push(match answer {
-        :page(_) => 200
-        :expired => 410
-        :forbidden => 403
-      })
+  script = List.filled_by(count, _ => {
+    sim.one_of([Turn.page_then([Sim.below(30)]), :status(410), :status(403)])
+  })
 
-      if answer is :page(number) { Peers.arrivals.push([Int(number)].filter(n => taken.add(n))) }
-    }
+  with_service([4, 8, 12, 16, 20, 24, 28], () => {
+    Peers.script = script
 
-    // Each turn is one scan, and the last of them is a rescan that nothing disturbs.
+    // Each time round is one scan, and the last of them is a rescan that nothing disturbs.
     loop {
-      is_last = Peers.statuses.is_empty()
+      is_last = Peers.script.is_empty()
       (had_kept, had_late) = (line_count(output_text()), line_count(late_text()))
       Peers.records_sent = 0
       var run = run_export()
-      for _ in answers {
+      for _ in script {
         if run.exit_code == 1 { run = run_export() }
       }
 
@@ -646,8 +573,7 @@ test "however a scan is stopped or started again, it counts what the files gaine
 
 test "whatever interrupts a scan that starts again, it counts what the files gained" {
   with_service([1, 2, 3, 4, 5, 6, 7], () => {
-    Peers.odd_pages = [[1, 3, 4], [2, 5, 6]]
-    Peers.refusals = [(6, 403), (6, 410)]
+    Peers.script = [:more([1, 3, 4]), :more([2, 5, 6]), :status(403), :status(410)]
     expect run_export().exit_code == 1
 
     // If this run saves its last page, another would be a new scan.
@@ -656,7 +582,7 @@ test "whatever interrupts a scan that starts again, it counts what the files gai
 
     counts = saved_checkpoint()?.scan.counts else panic("the scan has saved its pages")
     expect counts.kept == 6 and output_text() == sample_file([1, 3, 4, 5, 6, 7])
-    expect counts.late == 1 and late_text() == sample_file([2])
+    expect counts.late == 1 and late_text() == sample_file([2]) and Peers.refused_at == [6, 6]
   })
 }
 
@@ -804,7 +730,7 @@ test "a wrong range ends the run with 2, and names just the options at fault" {
 
 test "a delivery makes no request, and doesn't wait for --rate" {
   with_service([10, 20, 30, 40], () => {
-    Peers.arrivals = [[5, 25]]
+    Peers.script = [:page_then([5, 25])]
     expect run_export().stderr.contains(shift_warning)
 
     (began, requests) = (Clock.now(), Peers.times.size)
@@ -1122,7 +1048,7 @@ fn run_script(script: [Turn]) -> CommandResult {
 
 test "an empty rescan leaves a warning, and a full one clears it" {
   with_service([10, 20, 30, 40], () => {
-    Peers.arrivals = [[5]]
+    Peers.script = [:page_then([5])]
     expect run_export().stderr == shift_warning and warnings() == [shifted_line]
 
     expect run_script([:last([])])
@@ -1147,33 +1073,30 @@ test "a rescan isn't short if it had the last key before it was killed" {
   with_service([1, 2], () => {
     expect run_export().exit_code == 0
     Peers.script = [:more([1, 2])]
-    rescan = start_command("--rate 6 out")
+    rescan = start_command("--rate 6 --page-size 3 out")
     _ = tasks.sleep(15s)
     rescan.signal(:kill)
     expect rescan.wait_for_exit(1s) != 0 and Peers.script.is_empty()
 
     expect run_script([:last([])]) == CommandResult { stdout: "kept 0, dropped 2, late 0\n" }
-    expect Peers.positions == [0, 0, 1] and warnings().is_empty()
+    expect Peers.positions == [0, 0, 3] and warnings().is_empty()
   })
 }
 
-type FewNumbers = List<Number> where it.size <= 3
-type DrawnTurn = more(FewNumbers) | last(FewNumbers) | expired | forbidden
-type DrawnTurns = List<DrawnTurn> where it.size <= 8
+fn few_numbers() -> List<Int> { List.filled_by(Sim.below(4), _ => Sim.below(30)) }
 
 test "whatever is sent, a scan is short unless it has had the newest record since its first page" (
-  turns: DrawnTurns,
+  count: TurnCount,
 ) {
+  drawn = List.filled_by(count, _ => {
+    sim.one_of([Turn.more(few_numbers()), :last(few_numbers()), :status(410), :status(403)])
+  })
+
   with_service([], () => {
+    Peers.script = [Turn.last([15])] + drawn + [Turn.last([])]
     var pages = List<List<Int>>()
-    for turn in [:last([15])] + turns + [:last([])] {
-      if turn is :more(numbers) | :last(numbers) { pages.push(numbers.map(number => Int(number))) }
-      Peers.script.push(match turn {
-        :more(_) => :more(pages[pages.size - 1])
-        :last(_) => :last(pages[pages.size - 1])
-        :expired => :status(410)
-        :forbidden => :status(403)
-      })
+    for turn in Peers.script {
+      if turn is :more(numbers) | :last(numbers) { pages.push(numbers) }
     }
 
     while not Peers.script.is_empty() {
