@@ -1,28 +1,12 @@
-import json
 import sha256
 import system { FakeDisk }
 import time
 import ./archive { Archive }
-import ./checkpoint { Checkpoint }
+import ./sample_folder { SampleFolder }
 import ./samples { sample_file, sample_key, sample_line, sample_records }
 import ./service { Page }
 
 with Fs, Disk, FileInfo, FileControl = FakeDisk.new()
-
-// Makes a finished folder whose checkpoint covers these bytes, with more after them.
-fn write_folder(output: Str, late: Str, last_key: RecordKey?) {
-  io.make_folders("data")
-  io.save("data/records.ndjson", output + sample_file([99]))
-  io.save("data/late.ndjson", late + `{"ti`)
-  checkpoint = Checkpoint {
-    ..Checkpoint.empty(""),
-    last_key,
-    records_size: output.size,
-    late_size: late.size,
-  }
-
-  io.save("data/checkpoint.json", json.encode(checkpoint))
-}
 
 fn folder_files() -> List<List<u8>> { io.list_names("data").map(name => io.read("data/{name}")) }
 
@@ -92,7 +76,12 @@ test "any lines are delivered in order, or else a wrong one is named" (
   var output = drawn_output.map(number => Int(number))
   if each(true, false) { output.sort() }
   late = drawn_late.map(number => Int(number)) + [24]
-  write_folder(sample_file(output), sample_file(late), output.last().map(n => sample_key(n)))
+  SampleFolder {
+    output: sample_file(output),
+    late: sample_file(late),
+    last_line: output.last().map(number => sample_line(number)),
+    has_unsaved_ends: true,
+  }.write("data")
 
   var wrong = List<Text>()
   for at in 1..output.size {
@@ -113,36 +102,50 @@ test "any lines are delivered in order, or else a wrong one is named" (
   }
 }
 
+fn four_records() -> SampleFolder {
+  SampleFolder {
+    output: sample_file([3, 4]),
+    late: sample_file([2, 1]),
+    last_line: sample_line(4),
+    has_unsaved_ends: true,
+  }
+}
+
 test "a line that isn't a record is named, even outside the range" {
   wrong = each("\n", "not a record\n", `{"id":"a"}` + "\n")
   range = range_of(none, 0)
-  write_folder(sample_file([1]) + wrong + sample_file([5]), "", sample_key(5))
+  folder = SampleFolder { ..four_records(), last_line: sample_line(5) }
+  SampleFolder { ..folder, output: sample_file([1]) + wrong + sample_file([5]), late: "" }.write(
+    "data"
+  )
   expect refusal(range) == "data/records.ndjson line 2 isn't a whole record"
 
-  write_folder(sample_file([5]), sample_file([2, 1]) + wrong, sample_key(5))
+  SampleFolder { ..folder, output: sample_file([5]), late: sample_file([2, 1]) + wrong }.write(
+    "data"
+  )
   expect refusal(range) == "data/late.ndjson line 3 isn't a whole record"
 }
 
 test "a file that's shorter than its checkpoint says is refused" {
   name = each("records.ndjson", "late.ndjson")
-  write_folder(sample_file([3, 4]), sample_file([2, 1]), sample_key(4))
+  four_records().write("data")
   io.open_to_write("data/{name}").resize(each(0, 10, sample_file([3]).size))
   expect refusal(Range {}).contains("{name} line")
 }
 
 test "so is an output file that doesn't end with the checkpoint's key" {
-  (output, last_key) = each<(Text, RecordKey?)>(
-    (sample_file([3, 4]), sample_key(3)),
-    (sample_file([3, 4]), sample_key(5)),
+  (output, last_line) = each<(Text, Text?)>(
+    (sample_file([3, 4]), sample_line(3)),
+    (sample_file([3, 4]), sample_line(5)),
     (sample_file([3, 4]), none),
-    ("", sample_key(5)),
+    ("", sample_line(5)),
   )
-  write_folder(output, sample_file([5]), last_key)
+  SampleFolder { ..four_records(), output, late: sample_file([5]), last_line }.write("data")
   expect refusal(Range {}).contains("doesn't match the checkpoint")
 }
 
 test "a full disk leaves nothing behind" {
-  write_folder(sample_file([3, 4]), sample_file([2, 1]), sample_key(4))
+  four_records().write("data")
   Fs.free_bytes = each(0, 100)
   expect refusal(Range {}).contains("the disk is full")
 }

@@ -10,7 +10,8 @@ import server/scenarios {
   start_command, write_file,
 }
 import ./record { RecordKey }
-import ./samples { sample_file, sample_line }
+import ./sample_folder { SampleFolder, folder_of }
+import ./samples { Entry, entry_file, sample_file, sample_line }
 import ./scenes/fake_audit { FakeAudit, Turn }
 import ./checkpoint
 
@@ -588,46 +589,32 @@ test "whatever interrupts a scan that starts again, it counts what the files gai
 
 // ## Delivering
 
-// These are in the export's order.
-table Entry | line: Str {
-  older     | `{"time":"2026-12-31T23:59:59.5Z","id":"old","action":"sign-in"}`
-  leap      | `{"time":"2026-12-31T23:59:60.5Z","id":"leap","action":"sign-in"}`
-  new_year  | `{"time":"2026-12-31T19:00:00-05:00","id":"new-year","action":"sign-in"}`
-  capital_b | `{"time":"2027-02-01T12:00:00.000Z","id":"B","action":"sign-in"}`
-  a         | `{"time":"2027-02-01T14:00:00+02:00","id":"a","action":"sign-in"}`
-  b         | `{"time":"2027-02-01T12:00:00Z","id":"b","action":"sign-in"}`
-  accented  | `{"id":"é","amount":1.50,"time":"2027-02-01T06:30:00-05:30"}`
-  march_end | `{"time":"2027-04-01T01:59:59.999999999+02:00","id":"last","action":"sign-in"}`
-  april     | `{"time":"2027-04-01T00:00:00Z","id":"april","action":"sign-in"}`
-  may       | `{"time":"2027-05-01T00:00:00Z","id":"may","action":"sign-in"}`
+fn write_folder(folder: SampleFolder) {
+  scenarios.main_host().run_function(() => folder.write("out"))
 }
 
-fn entry_file(entries: [Entry]) -> Text { entries.map(entry => "{entry.line}\n").join("") }
+// These have ties, offsets and a leap second, and are on each side of both ends of a quarter.
+const ten_records: List<Entry> = [
+  :before_leap,
+  :leap,
+  :new_year,
+  :capital_b,
+  :a,
+  :b,
+  :accented,
+  :march_end,
+  :april_start,
+  :may_2027,
+]
 
-const may_key = `{"time":"2027-05-01T00:00:00Z","leap_nanos":0,"id":"may","escaped_id":""}`
-
-// Writes a folder whose last key is `key`. `scan` is the start of the checkpoint's scan.
-fn write_folder(output: Str, late: Str, scan: Str = `"has_shifted":false`, key: Str = may_key) {
-  write_file("out/records.ndjson", output)
-  write_file("out/late.ndjson", late)
-  write_file(
-    "out/checkpoint.json",
-    """
-      \{"source":"fingerprint","last_key":{key},"records_size":{output.size},"late_size":{late.size},
-      "scan":\{{scan},"furthest_key":{key},"counts":\{"kept":0,"dropped":10,"late":2}}}
-      """,
-  )
-}
-
-// Three of the ten are late, and each file has an end that the checkpoint doesn't cover.
+// Three of the ten are late.
 fn write_ten_records() {
-  output = entry_file([:leap, :new_year, :capital_b, :b, :accented, :april, :may])
-  late = entry_file([:march_end, :older, :a])
-  write_folder(output, late)
-
-  unsaved = `{"time":"2027-06-01T00:00:00Z","id":"unsaved","action":"sign-in"}`
-  write_file("out/records.ndjson", "{output}{unsaved}\n")
-  write_file("out/late.ndjson", late + `{"time":"2027-03-01T00:00:00Z","id":"to`)
+  folder = folder_of([:leap, :new_year, :capital_b, :b, :accented, :april_start, :may_2027], late: [
+    :march_end,
+    :before_leap,
+    :a,
+  ])
+  write_folder(SampleFolder { ..folder, has_unsaved_ends: true })
 }
 
 const receipt_for_ten = "delivered 10, late 3, outside 0\n"
@@ -654,11 +641,11 @@ test "a delivery has both files' records in order, and isn't replaced by the nex
   without_service(() => {
     write_ten_records()
     expect run_reader("--deliver all.ndjson out") == CommandResult { stdout: receipt_for_ten }
-    expect read_file("all.ndjson") == entry_file(Entry.all)
+    expect read_file("all.ndjson") == entry_file(ten_records)
 
     run = run_reader("--deliver all.ndjson --from 2027-05-01 out")
     expect run.exit_code == 1 and run.stdout == "" and run.stderr.contains("already exists")
-    expect read_file("all.ndjson") == entry_file(Entry.all)
+    expect read_file("all.ndjson") == entry_file(ten_records)
   })
 }
 
@@ -678,7 +665,7 @@ test "a quarter has the records from its first instant to its last" {
 
 test "an empty range gives an empty file, and the receipt ends with its warnings" {
   without_service(() => {
-    write_folder(entry_file([:capital_b, :b, :may]), "", `"has_shifted":true`)
+    write_folder(SampleFolder { ..folder_of([:capital_b, :b, :may_2027]), has_shifted: true })
     run = run_reader("--deliver q3.ndjson --from 2027-07-01 --before 2027-10-01 out")
     expect run == CommandResult {
       stdout: "delivered 0, late 0, outside 3\n"
@@ -693,15 +680,15 @@ test "an empty range gives an empty file, and the receipt ends with its warnings
 
 test "an unfinished scan or a wrong line stops a delivery" {
   without_service(() => {
-    output = entry_file([:capital_b, :b, :may])
-    write_folder(output, "", `"next_cursor":"2","has_shifted":false`)
+    folder = folder_of([:capital_b, :b, :may_2027])
+    write_folder(SampleFolder { ..folder, next_cursor: "2" })
     expect_refusal("", 1, "unfinished")
 
-    write_folder(entry_file([:older, :b, :capital_b, :april, :may]), "")
+    write_folder(folder_of([:before_leap, :b, :capital_b, :april_start, :may_2027]))
     expect_refusal("--before 2027-01-01", 1, "records.ndjson line 3")
 
     b_again = `{"time":"2027-02-01T14:00:00+02:00","id":"b","action":"sign-in"}`
-    write_folder(output, "{Entry.older.line}\n{b_again}\n")
+    write_folder(SampleFolder { ..folder, late: "{Entry.before_leap.line}\n{b_again}\n" })
     expect_refusal("", 1, "late.ndjson line 2")
   })
 }
@@ -760,8 +747,8 @@ test "whatever interrupts a delivery, its file is whole or missing, and the fold
     }
 
     expect run.exit_code != 0 or run.stdout == receipt_for_ten
-    expect read_file("all.ndjson") == entry_file(Entry.all) and all_files() == had
-    expect scenarios.count_files_containing(Entry.older.line) == 2  // No draft is left.
+    expect read_file("all.ndjson") == entry_file(ten_records) and all_files() == had
+    expect scenarios.count_files_containing(Entry.before_leap.line) == 2  // No draft is left.
   })
 }
 
@@ -788,7 +775,7 @@ test "whenever something takes the file's name, it isn't replaced" {
     if was_taken == true {
       expect run.exit_code == 1 and run.stdout == "" and run.stderr.contains("already exists")
       expect read_file("all.ndjson") == "theirs"
-      expect scenarios.count_files_containing(Entry.older.line) == 1
+      expect scenarios.count_files_containing(Entry.before_leap.line) == 1
     } else {
       expect run == CommandResult { stdout: receipt_for_ten }
     }
@@ -806,7 +793,7 @@ test "of two deliveries at once, both succeed unless they're to the same file" {
     refused = runs.count(run => run.exit_code == 1 and run.stderr.contains("already exists"))
     expect refused == if other_name == "all.ndjson" { 1 } else { 0 }
     expect runs.count(run => run == CommandResult { stdout: receipt_for_ten }) == 2 - refused
-    expect ["all.ndjson", other_name].all(name => read_file(name) == entry_file(Entry.all))
+    expect ["all.ndjson", other_name].all(name => read_file(name) == entry_file(ten_records))
   })
 }
 
@@ -841,23 +828,9 @@ test "of a rescan and a delivery at once, one is refused, or else they take turn
 
 // ## Delivering again
 
-table SignIn | time: Str {
-  dec        | "2026-12-30T08:00:00Z"
-  jan        | "2027-01-05T09:00:00Z"
-  feb        | "2027-02-10T10:00:00+01:00"
-  mar        | "2027-03-20T11:00:00Z"
-  apr        | "2027-04-02T12:00:00Z"
-}
-
-fn sign_ins(records: [SignIn]) -> Text {
-  records
-    .map(one => "\{\"time\":\"{one.time}\",\"id\":\"{one.name}\",\"action\":\"sign-in\"}\n")
-    .join("")
-}
-
-fn write_sign_ins(output: [SignIn], late: [SignIn], scan: Str = `"has_shifted":false`) {
-  key = `{"time":"2027-04-02T12:00:00Z","leap_nanos":0,"id":"apr","escaped_id":""}`
-  write_folder(sign_ins(output), sign_ins(late), scan, key)
+// January came late, so the old file that these tests replace only has February and March.
+fn five_months() -> SampleFolder {
+  folder_of([:dec_2026, :feb_2027, :mar_2027, :apr_2027], late: [:jan_2027])
 }
 
 const replace_q1 = "--deliver q1.ndjson --replace --from 2027-01-01 --before 2027-04-01 out"
@@ -868,17 +841,17 @@ fn is_taken(run: CommandResult) -> Bool {
 
 test "a file is replaced only with --replace, and even by an empty one" {
   without_service(() => {
-    write_sign_ins([:dec, :feb, :mar, :apr], [:jan])
-    write_file("q1.ndjson", sign_ins([:feb, :mar]))
+    write_folder(five_months())
+    write_file("q1.ndjson", entry_file([:feb_2027, :mar_2027]))
     expect run_reader(replace_q1) == CommandResult {
       stdout: "delivered 3, late 1, outside 2\n"
         + "sha256 a63adf0474f4f297c36634cc1540b43e8ff4521e8fbcc95cca0352c504f30f44\n",
     }
 
-    expect read_file("q1.ndjson") == sign_ins([:jan, :feb, :mar])
+    expect read_file("q1.ndjson") == entry_file([:jan_2027, :feb_2027, :mar_2027])
 
     expect is_taken(run_reader("--deliver q1.ndjson --from 2027-01-01 --before 2027-04-01 out"))
-    expect read_file("q1.ndjson") == sign_ins([:jan, :feb, :mar])
+    expect read_file("q1.ndjson") == entry_file([:jan_2027, :feb_2027, :mar_2027])
 
     run = run_reader("--deliver q1.ndjson --replace --from 2027-07-01 --before 2027-10-01 out")
     expect run == CommandResult {
@@ -893,35 +866,39 @@ test "a file is replaced only with --replace, and even by an empty one" {
 
 test "--replace needs no old file" {
   without_service(() => {
-    write_sign_ins([:dec, :feb, :mar, :apr], [], `"has_shifted":true`)
+    write_folder(SampleFolder { ..five_months(), late: "", has_shifted: true })
     expect run_reader(replace_q1) == CommandResult {
       stdout: "delivered 2, late 0, outside 2\n"
         + "sha256 62ffac9ea29813ac0229d7985da6dae275628ff0d641500ac9763e991f466bd7\n"
         + "warning: pages shifted in the last scan, so records may be missing\n",
     }
 
-    expect read_file("q1.ndjson") == sign_ins([:feb, :mar])
+    expect read_file("q1.ndjson") == entry_file([:feb_2027, :mar_2027])
   })
 }
 
 fn expect_old_file_stays(arguments: Str, exit_code: Int, words: Str) {
-  write_file("q1.ndjson", sign_ins([:feb, :mar]))
+  write_file("q1.ndjson", entry_file([:feb_2027, :mar_2027]))
   run = run_reader(arguments)
   expect run.exit_code == exit_code and run.stdout == "" and run.stderr.contains(words)
-  expect read_file("q1.ndjson") == sign_ins([:feb, :mar])
+  expect read_file("q1.ndjson") == entry_file([:feb_2027, :mar_2027])
 }
 
 test "a refusal leaves the old file as it was" {
   without_service(() => {
     expect_old_file_stays(replace_q1, 1, "no such file")
 
-    write_sign_ins([:dec, :feb, :mar, :apr], [:jan], `"next_cursor":"2","has_shifted":false`)
+    write_folder(SampleFolder { ..five_months(), next_cursor: "2" })
     expect_old_file_stays(replace_q1, 1, "unfinished")
 
-    write_sign_ins([:dec, :mar, :feb, :apr], [:jan])
+    write_folder(folder_of([:dec_2026, :mar_2027, :feb_2027, :apr_2027], late: [:jan_2027]))
     expect_old_file_stays(replace_q1, 1, "records.ndjson line 3")
 
-    write_sign_ins([:dec, :feb, :mar], [:jan])
+    write_folder(SampleFolder {
+      ..five_months(),
+      output: entry_file([:dec_2026, :feb_2027, :mar_2027]),
+    })
+
     expect_old_file_stays(replace_q1, 1, "doesn't match the checkpoint")
     expect_old_file_stays("--deliver q1.ndjson --replace --from soon out", 2, "--from")
   })
@@ -929,10 +906,10 @@ test "a refusal leaves the old file as it was" {
 
 test "--replace leaves a folder alone" {
   without_service(() => {
-    write_sign_ins([:dec, :feb, :mar, :apr], [:jan])
-    write_file("reports/q1.ndjson", sign_ins([:feb, :mar]))
+    write_folder(five_months())
+    write_file("reports/q1.ndjson", entry_file([:feb_2027, :mar_2027]))
     expect is_taken(run_reader("--deliver {each("reports", "reports/")} --replace out"))
-    expect read_file("reports/q1.ndjson") == sign_ins([:feb, :mar])
+    expect read_file("reports/q1.ndjson") == entry_file([:feb_2027, :mar_2027])
   })
 }
 
@@ -947,7 +924,7 @@ test "--replace leaves the export's own files alone, but not others in its folde
 
     write_file("out/all.ndjson", "old")
     expect run_reader("--deliver out/all.ndjson --replace out").stdout == receipt_for_ten
-    expect read_file("out/all.ndjson") == entry_file(Entry.all)
+    expect read_file("out/all.ndjson") == entry_file(ten_records)
   })
 }
 
@@ -974,7 +951,7 @@ test "whatever interrupts a replacement, the file is the whole old one or the wh
     write_file("all.ndjson", "old\n")
     had = all_files()
     run = simulate(() => run_command("--deliver all.ndjson --replace out"))
-    is_new = read_file("all.ndjson") == entry_file(Entry.all)
+    is_new = read_file("all.ndjson") == entry_file(ten_records)
     expect is_new or read_file("all.ndjson") == "old\n"
     expect run.exit_code != 0 or run.stdout == receipt_for_ten
     scenarios.power_loss()
@@ -984,8 +961,8 @@ test "whatever interrupts a replacement, the file is the whole old one or the wh
       expect run_command("--deliver all.ndjson --replace out").stdout == receipt_for_ten
     }
 
-    expect read_file("all.ndjson") == entry_file(Entry.all) and all_files() == had
-    expect scenarios.count_files_containing(Entry.older.line) == 2  // No draft is left.
+    expect read_file("all.ndjson") == entry_file(ten_records) and all_files() == had
+    expect scenarios.count_files_containing(Entry.before_leap.line) == 2  // No draft is left.
   })
 }
 
@@ -995,7 +972,7 @@ test "at each step of a replacement, a reader sees the old file or the new one" 
     write_file("all.ndjson", "old\n")
     (run, _) = run_with_pause("--deliver all.ndjson --replace out", () => {
       seen = read_file("all.ndjson")
-      expect seen == "old\n" or seen == entry_file(Entry.all)
+      expect seen == "old\n" or seen == entry_file(ten_records)
       true
     })
 
@@ -1016,8 +993,8 @@ test "two replacements at once leave the whole file of one that succeeded" {
     })
 
     expect [early, late].all(run => run.exit_code == 0 or is_taken(run))
-    expect (early.exit_code == 0 and read_file("q.ndjson") == entry_file(Entry.all[..8]))
-      or (late.exit_code == 0 and read_file("q.ndjson") == entry_file([:april, :may]))
+    expect (early.exit_code == 0 and read_file("q.ndjson") == entry_file(ten_records[..8]))
+      or (late.exit_code == 0 and read_file("q.ndjson") == entry_file([:april_start, :may_2027]))
   })
 }
 
@@ -1114,58 +1091,39 @@ test "whatever is sent, a scan is short unless it has had the newest record sinc
   })
 }
 
-table Month | time: Str {
-  jan       | "2026-01-10T08:00:00Z"
-  feb       | "2026-02-10T08:00:00Z"
-  mar       | "2026-03-10T08:00:00Z"
-  apr       | "2026-04-10T08:00:00Z"
-  may       | "2026-05-10T08:00:00Z"
-  odd       | "2099-01-01T00:00:00Z"
-}
-
-fn Month.json(self) -> Text { "\{\"time\":\"{@time}\",\"id\":\"{@name}\"}" }
-
-fn month_file(months: [Month]) -> Text { months.map(month => month.json() + "\n").join("") }
-
-// Writes a folder whose last scan got as far as `furthest`, as an earlier version would have.
-fn write_months(output: [Month], late: [Month], furthest: Month?, has_shifted: Bool = false) {
-  reached = if furthest is some(month) { "\"furthest_key\":{month.json()}," } else { "" }
-  write_file("out/records.ndjson", month_file(output))
-  write_file("out/late.ndjson", month_file(late))
-  write_file(
-    "out/checkpoint.json",
-    """
-      \{"source":"fingerprint","last_key":{output[output.size - 1].json()},
-      "records_size":{month_file(output).size},"late_size":{month_file(late).size},
-      "scan":\{{reached}"has_shifted":{has_shifted},"counts":\{"kept":0,"dropped":0,"late":0}}}
-      """,
-  )
-}
-
-fn expect_receipt(options: Str, lines: [Text], delivered: [Month]) {
+fn expect_receipt(options: Str, lines: [Text], delivered: [Entry]) {
   expect run_reader("--deliver q.ndjson {options} out")
     == CommandResult { stdout: lines.join("\n") + "\n" }
-  expect read_file("q.ndjson") == month_file(delivered)
+  expect read_file("q.ndjson") == entry_file(delivered)
   scenarios.remove_file("q.ndjson")
 }
 
-const feb_to_may: List<Month> = [:feb, :mar, :apr, :may]
+const feb_to_may: List<Entry> = [:feb_2026, :mar_2026, :apr_2026, :may_2026]
 const feb_to_may_hash = "sha256 61785229295fbc7f49f8c69b7a6e88ab8cf366995537a12e2004ab9b58a6188d"
 
 test "a short scan's warning is on every receipt, between those on shifts and on the range" {
   without_service(() => {
-    write_months(feb_to_may, [], none)
+    write_folder(SampleFolder { ..folder_of(feb_to_may), furthest_line: none })
     expect_receipt("", ["delivered 4, late 0, outside 0", feb_to_may_hash, short_line], feb_to_may)
 
-    write_months(feb_to_may, [:jan], :mar)
+    write_folder(SampleFolder {
+      ..folder_of(feb_to_may, late: [:jan_2026]),
+      furthest_line: Entry.mar_2026.line,
+    })
+
     hash = "sha256 0c0eacd911169a0c755c6c704138c66bd03cb2a2fd4fe8eb53b0fbf0765e3744"
     expect_receipt(
       "--before 2026-03-01",
       ["delivered 2, late 1, outside 3", hash, short_line],
-      [:jan, :feb],
+      [:jan_2026, :feb_2026],
     )
 
-    write_months(feb_to_may, [], :apr, has_shifted: true)
+    write_folder(SampleFolder {
+      ..folder_of(feb_to_may),
+      furthest_line: Entry.apr_2026.line,
+      has_shifted: true,
+    })
+
     expect_receipt(
       "--before 2026-07-01",
       ["delivered 4, late 0, outside 0", feb_to_may_hash, shifted_line, short_line, no_record_line],
@@ -1176,11 +1134,15 @@ test "a short scan's warning is on every receipt, between those on shifts and on
 
 test "a scan that reached the last key gives no warning" {
   without_service(() => {
-    write_months(feb_to_may, [:jan], :may)
+    write_folder(folder_of(feb_to_may, late: [:jan_2026]))
     hash = "sha256 77c2aca4a02944ea8f6e8fa4d168a332241dd4be275b80a7ba44f9b32cb3eb70"
-    expect_receipt("", ["delivered 5, late 1, outside 0", hash], [:jan, :feb, :mar, :apr, :may])
+    expect_receipt(
+      "",
+      ["delivered 5, late 1, outside 0", hash],
+      [:jan_2026, :feb_2026, :mar_2026, :apr_2026, :may_2026],
+    )
 
-    write_months(feb_to_may, [], :may)
+    write_folder(folder_of(feb_to_may))
     expect_receipt("", ["delivered 4, late 0, outside 0", feb_to_may_hash], feb_to_may)
   })
 }
@@ -1196,7 +1158,7 @@ fn set_clock(to: Moment) { scenarios.move_clock(to - machine_time()) }
 
 test "a record that's dated far ahead doesn't hide that the range isn't over" {
   with_service([], () => {
-    lines = [Text(`{"time":"2027-01-07T09:00:00Z","id":"a1"}`), Month.odd.json()]
+    lines = [Text(`{"time":"2027-01-07T09:00:00Z","id":"a1"}`), Text(Entry.far_ahead.line)]
     body = json.object().raw_list("records", lines).raw("next_cursor", "null").finish()
     set_peer_behavior("audit", Behavior { body })
     set_clock(time.Timestamp.parse("2027-01-07T12:00:00Z").moment())
@@ -1216,9 +1178,23 @@ test "a record that's dated far ahead doesn't hide that the range isn't over" {
 
 test "a folder from an earlier version doesn't say when its scan ended, so it gets no warning" {
   without_service(() => {
-    write_months([:feb, :mar, :odd], [], :odd)
+    write_folder(folder_of([:feb_2026, :mar_2026, :far_ahead]))
+
+    // The first version's keys had only a time and an id.
+    saved = read_file("out/checkpoint.json") else panic("the folder has a checkpoint")
+    if each(false, true) {
+      write_file(
+        "out/checkpoint.json",
+        saved.replace(`"leap_nanos":0,`, "").replace(`,"escaped_id":""`, ""),
+      )
+    }
+
     hash = "sha256 061382e43539d5ef40f805e399f40befbab0be2d37db460d20ad8df4b1e069be"
-    expect_receipt("--before 2098-01-01", ["delivered 2, late 0, outside 1", hash], [:feb, :mar])
+    expect_receipt(
+      "--before 2098-01-01",
+      ["delivered 2, late 0, outside 1", hash],
+      [:feb_2026, :mar_2026],
+    )
   })
 }
 
@@ -1332,7 +1308,7 @@ test "a delivery to a folder that can't be synced is refused, and leaves it as i
     set_mode("inbox", 0o700)
     expect read_file("inbox/q") == old_file and names_in("inbox").all(name => name == "q")
     expect run_reader("--deliver inbox/q {option} out") == CommandResult { stdout: receipt_for_ten }
-    expect read_file("inbox/q") == entry_file(Entry.all)
+    expect read_file("inbox/q") == entry_file(ten_records)
   })
 }
 
