@@ -13,6 +13,10 @@ import ./record { RecordKey }
 import ./sample_folder { SampleFolder, folder_of }
 import ./samples { Entry, entry_file, sample_file, sample_line }
 import ./scenes/fake_audit { FakeAudit, Turn }
+import ./scenes/wording {
+  early_warning, expiry_note, no_record_warning, one_late_note, receipt, refusal_note, shift_note,
+  shift_warning, short_note, short_warning,
+}
 import ./checkpoint
 
 with scenarios
@@ -29,11 +33,6 @@ fn run_export() -> CommandResult { run_command("--page-size 3 out") }
 fn output_text() -> Text? { read_file("out/records.ndjson") }
 
 fn late_text() -> Text? { read_file("out/late.ndjson") }
-
-const shift_warning =
-  "audit-export: pages shifted, so records may have been skipped; run again to rescan\n"
-
-const expiry_note = "audit-export: the cursor has expired, so the scan starts again\n"
 
 // ## Exporting
 
@@ -62,7 +61,7 @@ test "records that arrive ahead of the export are kept, and repeats are dropped"
   with_service([10, 20, 30, 40, 50], () => {
     Peers.script = [:page_then([5, 35, 60])]
     expect run_export()
-      == CommandResult { stdout: "kept 7, dropped 1, late 0\n", stderr: shift_warning }
+      == CommandResult { stdout: "kept 7, dropped 1, late 0\n", stderr: shift_note }
     expect output_text() == sample_file([10, 20, 30, 35, 40, 50, 60])
   })
 }
@@ -70,10 +69,8 @@ test "records that arrive ahead of the export are kept, and repeats are dropped"
 test "a record that turns up behind the checkpoint goes to the late file" {
   with_service([10, 20, 30, 40], () => {
     Peers.script = [:page_then([5, 25])]
-    expect run_export() == CommandResult {
-      stdout: "kept 4, dropped 2, late 1\n",
-      stderr: "audit-export: late.ndjson has 1 record\n" + shift_warning,
-    }
+    expect run_export()
+      == CommandResult { stdout: "kept 4, dropped 2, late 1\n", stderr: one_late_note + shift_note }
 
     expect output_text() == sample_file([10, 20, 30, 40]) and late_text() == sample_file([25])
 
@@ -145,10 +142,10 @@ test "a skip is always reported, and a rescan finds it" (batches: Batches) {
     run = run_export()
     written = (output_text() else "") + (late_text() else "")
     is_complete = Peers.last_seen.all(number => written.contains(sample_line(number)))
-    expect run.exit_code == 0 and is_complete == not run.stderr.contains(shift_warning)
+    expect run.exit_code == 0 and is_complete == not run.stderr.contains(shift_note)
 
     Peers.script = []
-    expect not run_export().stderr.contains(shift_warning)
+    expect not run_export().stderr.contains(shift_note)
     both_files = (output_text() else "") + (late_text() else "")
     expect both_files.lines().sorted() == sample_file(Peers.numbers).lines().sorted()
   })
@@ -423,19 +420,17 @@ test "the counts carry on when a scan starts again, and that isn't a shift" {
 test "a late record is still counted after the scan starts again, but not by the next scan" {
   with_service([1, 2, 3, 4, 5, 6, 7], () => {
     Peers.script = [:more([1, 3, 4]), :more([2, 5, 6]), :status(410)]
-    late_note = "audit-export: late.ndjson has 1 record\n"
-    expect run_export()
-      == CommandResult { stdout: "kept 6, dropped 7, late 1\n", stderr: expiry_note + late_note }
+    expect run_export() == CommandResult {
+      stdout: "kept 6, dropped 7, late 1\n",
+      stderr: expiry_note + one_late_note,
+    }
+
     expect output_text() == sample_file([1, 3, 4, 5, 6, 7]) and late_text() == sample_file([2])
     expect Peers.refused_at == [6]
 
     expect run_export()
-      == CommandResult { stdout: "kept 0, dropped 7, late 0\n", stderr: late_note }
+      == CommandResult { stdout: "kept 0, dropped 7, late 0\n", stderr: one_late_note }
   })
-}
-
-fn refusal_note(status: Int) -> Text {
-  "audit-export: the service refused the cursor ({status}), so the scan starts again\n"
 }
 
 fn all_files() -> List<Text?> {
@@ -617,8 +612,10 @@ fn write_ten_records() {
   write_folder(SampleFolder { ..folder, has_unsaved_ends: true })
 }
 
-const receipt_for_ten = "delivered 10, late 3, outside 0\n"
-  + "sha256 d3897bd0b15f34b38ed9d7f1b9d5bd9ee5ed775057c55239826f97886c4f3f53\n"
+const receipt_for_ten = receipt(
+  "delivered 10, late 3, outside 0",
+  "d3897bd0b15f34b38ed9d7f1b9d5bd9ee5ed775057c55239826f97886c4f3f53",
+)
 
 // Neither AUDIT_URL nor AUDIT_TOKEN is set.
 fn without_service(scene: fn()) { scenarios.run(main, autostart: false, scene) }
@@ -654,8 +651,10 @@ test "a quarter has the records from its first instant to its last" {
     write_ten_records()
     run = run_reader("--deliver q1.ndjson --from 2027-01-01 --before 2027-04-01T02:00:00+02:00 out")
     expect run == CommandResult {
-      stdout: "delivered 6, late 2, outside 4\n"
-        + "sha256 e81a43c22ef79b9ea59b22437620d9877b64cc07acabce748ccdd39e67d1c5d2\n",
+      stdout: receipt(
+        "delivered 6, late 2, outside 4",
+        "e81a43c22ef79b9ea59b22437620d9877b64cc07acabce748ccdd39e67d1c5d2",
+      ),
     }
 
     expect read_file("q1.ndjson")
@@ -668,10 +667,11 @@ test "an empty range gives an empty file, and the receipt ends with its warnings
     write_folder(SampleFolder { ..folder_of([:capital_b, :b, :may_2027]), has_shifted: true })
     run = run_reader("--deliver q3.ndjson --from 2027-07-01 --before 2027-10-01 out")
     expect run == CommandResult {
-      stdout: "delivered 0, late 0, outside 3\n"
-        + "sha256 e3b0c44298fc1c149afbf4c8996fb92427ae41e4649b934ca495991b7852b855\n"
-        + "warning: pages shifted in the last scan, so records may be missing\n"
-        + "warning: no record is at or after --before, so the range may not be over\n",
+      stdout: receipt(
+        "delivered 0, late 0, outside 3",
+        "e3b0c44298fc1c149afbf4c8996fb92427ae41e4649b934ca495991b7852b855",
+        [shift_warning, no_record_warning],
+      ),
     }
 
     expect read_file("q3.ndjson") == ""
@@ -718,13 +718,13 @@ test "a wrong range ends the run with 2, and names just the options at fault" {
 test "a delivery makes no request, and doesn't wait for --rate" {
   with_service([10, 20, 30, 40], () => {
     Peers.script = [:page_then([5, 25])]
-    expect run_export().stderr.contains(shift_warning)
+    expect run_export().stderr.contains(shift_note)
 
     (began, requests) = (Clock.now(), Peers.times.size)
     run = run_reader("--deliver q.ndjson --rate 1 --page-size 1 out")
     expect Clock.now() - began < 1s and Peers.times.size == requests
     expect run.stdout.starts_with("delivered 5, late 1, outside 0\n")
-    expect run.stdout.contains("warning: pages shifted")
+    expect run.stdout.contains(shift_warning)
     expect read_file("q.ndjson") == sample_file([10, 20, 25, 30, 40])
 
     // A rescan finds the record that was skipped, and clears the warning.
@@ -844,8 +844,10 @@ test "a file is replaced only with --replace, and even by an empty one" {
     write_folder(five_months())
     write_file("q1.ndjson", entry_file([:feb_2027, :mar_2027]))
     expect run_reader(replace_q1) == CommandResult {
-      stdout: "delivered 3, late 1, outside 2\n"
-        + "sha256 a63adf0474f4f297c36634cc1540b43e8ff4521e8fbcc95cca0352c504f30f44\n",
+      stdout: receipt(
+        "delivered 3, late 1, outside 2",
+        "a63adf0474f4f297c36634cc1540b43e8ff4521e8fbcc95cca0352c504f30f44",
+      ),
     }
 
     expect read_file("q1.ndjson") == entry_file([:jan_2027, :feb_2027, :mar_2027])
@@ -855,9 +857,11 @@ test "a file is replaced only with --replace, and even by an empty one" {
 
     run = run_reader("--deliver q1.ndjson --replace --from 2027-07-01 --before 2027-10-01 out")
     expect run == CommandResult {
-      stdout: "delivered 0, late 0, outside 5\n"
-        + "sha256 e3b0c44298fc1c149afbf4c8996fb92427ae41e4649b934ca495991b7852b855\n"
-        + "warning: no record is at or after --before, so the range may not be over\n",
+      stdout: receipt(
+        "delivered 0, late 0, outside 5",
+        "e3b0c44298fc1c149afbf4c8996fb92427ae41e4649b934ca495991b7852b855",
+        [no_record_warning],
+      ),
     }
 
     expect read_file("q1.ndjson") == ""
@@ -868,9 +872,11 @@ test "--replace needs no old file" {
   without_service(() => {
     write_folder(SampleFolder { ..five_months(), late: "", has_shifted: true })
     expect run_reader(replace_q1) == CommandResult {
-      stdout: "delivered 2, late 0, outside 2\n"
-        + "sha256 62ffac9ea29813ac0229d7985da6dae275628ff0d641500ac9763e991f466bd7\n"
-        + "warning: pages shifted in the last scan, so records may be missing\n",
+      stdout: receipt(
+        "delivered 2, late 0, outside 2",
+        "62ffac9ea29813ac0229d7985da6dae275628ff0d641500ac9763e991f466bd7",
+        [shift_warning],
+      ),
     }
 
     expect read_file("q1.ndjson") == entry_file([:feb_2027, :mar_2027])
@@ -1000,15 +1006,6 @@ test "two replacements at once leave the whole file of one that succeeded" {
 
 // ## Scans that stop short
 
-const short_note =
-  "audit-export: the scan stopped short of the newest record; run again to rescan\n"
-
-const shifted_line = "warning: pages shifted in the last scan, so records may be missing"
-const no_record_line = "warning: no record is at or after --before, so the range may not be over"
-
-const short_line =
-  "warning: the last scan stopped short of the newest record, so records may be missing"
-
 // Delivers the folder, and returns the lines that follow the receipt's counts and hash.
 fn warnings(options: Str = "") -> List<Text> {
   run = run_reader("--deliver q.ndjson --replace {options} out")
@@ -1026,13 +1023,13 @@ fn run_script(script: [Turn]) -> CommandResult {
 test "an empty rescan leaves a warning, and a full one clears it" {
   with_service([10, 20, 30, 40], () => {
     Peers.script = [:page_then([5])]
-    expect run_export().stderr == shift_warning and warnings() == [shifted_line]
+    expect run_export().stderr == shift_note and warnings() == [shift_warning]
 
     expect run_script([:last([])])
       == CommandResult { stdout: "kept 0, dropped 0, late 0\n", stderr: short_note }
-    expect warnings() == [short_line] and read_file("q.ndjson") == sample_file([10, 20, 30, 40])
+    expect warnings() == [short_warning] and read_file("q.ndjson") == sample_file([10, 20, 30, 40])
 
-    expect run_export().stderr == "audit-export: late.ndjson has 1 record\n"
+    expect run_export().stderr == one_late_note
     expect warnings().is_empty() and read_file("q.ndjson") == sample_file([5, 10, 20, 30, 40])
   })
 }
@@ -1042,7 +1039,7 @@ test "a rescan is short if it had the last key only before it started again" {
     expect run_export().exit_code == 0
     expect run_script([:more([1, 2]), :status(410), :last([])])
       == CommandResult { stdout: "kept 0, dropped 2, late 0\n", stderr: expiry_note + short_note }
-    expect warnings() == [short_line]
+    expect warnings() == [short_warning]
   })
 }
 
@@ -1085,36 +1082,39 @@ test "whatever is sent, a scan is short unless it has had the newest record sinc
 
       expect run.stderr.contains(short_note) == (run.exit_code == 0 and is_short)
       if saved_checkpoint()?.scan.next_cursor is none {
-        expect warnings().has(short_line) == is_short
+        expect warnings().has(short_warning) == is_short
       }
     }
   })
 }
 
-fn expect_receipt(options: Str, lines: [Text], delivered: [Entry]) {
-  expect run_reader("--deliver q.ndjson {options} out")
-    == CommandResult { stdout: lines.join("\n") + "\n" }
+fn expect_receipt(options: Str, printed: Text, delivered: [Entry]) {
+  expect run_reader("--deliver q.ndjson {options} out") == CommandResult { stdout: printed }
   expect read_file("q.ndjson") == entry_file(delivered)
   scenarios.remove_file("q.ndjson")
 }
 
 const feb_to_may: List<Entry> = [:feb_2026, :mar_2026, :apr_2026, :may_2026]
-const feb_to_may_hash = "sha256 61785229295fbc7f49f8c69b7a6e88ab8cf366995537a12e2004ab9b58a6188d"
+const feb_to_may_hash = "61785229295fbc7f49f8c69b7a6e88ab8cf366995537a12e2004ab9b58a6188d"
 
 test "a short scan's warning is on every receipt, between those on shifts and on the range" {
   without_service(() => {
     write_folder(SampleFolder { ..folder_of(feb_to_may), furthest_line: none })
-    expect_receipt("", ["delivered 4, late 0, outside 0", feb_to_may_hash, short_line], feb_to_may)
+    expect_receipt(
+      "",
+      receipt("delivered 4, late 0, outside 0", feb_to_may_hash, [short_warning]),
+      feb_to_may,
+    )
 
     write_folder(SampleFolder {
       ..folder_of(feb_to_may, late: [:jan_2026]),
       furthest_line: Entry.mar_2026.line,
     })
 
-    hash = "sha256 0c0eacd911169a0c755c6c704138c66bd03cb2a2fd4fe8eb53b0fbf0765e3744"
+    hash = "0c0eacd911169a0c755c6c704138c66bd03cb2a2fd4fe8eb53b0fbf0765e3744"
     expect_receipt(
       "--before 2026-03-01",
-      ["delivered 2, late 1, outside 3", hash, short_line],
+      receipt("delivered 2, late 1, outside 3", hash, [short_warning]),
       [:jan_2026, :feb_2026],
     )
 
@@ -1126,7 +1126,11 @@ test "a short scan's warning is on every receipt, between those on shifts and on
 
     expect_receipt(
       "--before 2026-07-01",
-      ["delivered 4, late 0, outside 0", feb_to_may_hash, shifted_line, short_line, no_record_line],
+      receipt("delivered 4, late 0, outside 0", feb_to_may_hash, [
+        shift_warning,
+        short_warning,
+        no_record_warning,
+      ]),
       feb_to_may,
     )
   })
@@ -1135,22 +1139,21 @@ test "a short scan's warning is on every receipt, between those on shifts and on
 test "a scan that reached the last key gives no warning" {
   without_service(() => {
     write_folder(folder_of(feb_to_may, late: [:jan_2026]))
-    hash = "sha256 77c2aca4a02944ea8f6e8fa4d168a332241dd4be275b80a7ba44f9b32cb3eb70"
-    expect_receipt(
-      "",
-      ["delivered 5, late 1, outside 0", hash],
-      [:jan_2026, :feb_2026, :mar_2026, :apr_2026, :may_2026],
-    )
+    hash = "77c2aca4a02944ea8f6e8fa4d168a332241dd4be275b80a7ba44f9b32cb3eb70"
+    expect_receipt("", receipt("delivered 5, late 1, outside 0", hash), [
+      :jan_2026,
+      :feb_2026,
+      :mar_2026,
+      :apr_2026,
+      :may_2026,
+    ])
 
     write_folder(folder_of(feb_to_may))
-    expect_receipt("", ["delivered 4, late 0, outside 0", feb_to_may_hash], feb_to_may)
+    expect_receipt("", receipt("delivered 4, late 0, outside 0", feb_to_may_hash), feb_to_may)
   })
 }
 
 // ## Ranges that may not be over
-
-const early_line =
-  "warning: the last scan ended earlier than --before, so the range may not be over"
 
 fn machine_time() -> Moment { scenarios.main_host().run_function(() => Clock.now()) }
 
@@ -1166,9 +1169,9 @@ test "a record that's dated far ahead doesn't hide that the range isn't over" {
 
     for today in ["2027-01-07T13:00:00Z", "2027-05-01T00:00:00Z"] {
       set_clock(time.Timestamp.parse(today).moment())
-      expect warnings("--before 2027-04-01") == [early_line]
+      expect warnings("--before 2027-04-01") == [early_warning]
       expect warnings("--before 2027-01-07T12:00:00Z").is_empty() and warnings().is_empty()
-      expect warnings("--before 2100-01-01") == [no_record_line]
+      expect warnings("--before 2100-01-01") == [no_record_warning]
     }
 
     set_clock(time.Timestamp.parse("2027-04-02T00:00:00Z").moment())
@@ -1189,12 +1192,11 @@ test "a folder from an earlier version doesn't say when its scan ended, so it ge
       )
     }
 
-    hash = "sha256 061382e43539d5ef40f805e399f40befbab0be2d37db460d20ad8df4b1e069be"
-    expect_receipt(
-      "--before 2098-01-01",
-      ["delivered 2, late 0, outside 1", hash],
-      [:feb_2026, :mar_2026],
-    )
+    hash = "061382e43539d5ef40f805e399f40befbab0be2d37db460d20ad8df4b1e069be"
+    expect_receipt("--before 2098-01-01", receipt("delivered 2, late 0, outside 1", hash), [
+      :feb_2026,
+      :mar_2026,
+    ])
   })
 }
 
@@ -1230,9 +1232,9 @@ test "whatever the dates and the clock, a receipt is only clean if a scan ended 
       set_clock(hour(delivered_at))
       printed = warnings("--before {hour(before)}")
       if newest_at < before {
-        expect printed == [no_record_line]
+        expect printed == [no_record_warning]
       } else if ended_at < before {
-        expect printed == [early_line]
+        expect printed == [early_warning]
       } else {
         expect printed.is_empty()
       }
