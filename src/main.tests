@@ -1,7 +1,6 @@
 // These tests run the real main against a fake service, on a simulated disk, network and clock.
 import file_details
 import io
-import json
 import sim
 import tasks
 import time
@@ -17,22 +16,19 @@ import ./scenes/wording {
   early_warning, expiry_note, no_record_warning, one_late_note, receipt, refusal_note, shift_note,
   shift_warning, short_note, short_warning,
 }
-import ./checkpoint
+import ./scenes/helpers {
+  expect_refusal, folder_files, is_refusal, late_text, output_text, receipt_for_ten, run_export,
+  run_reader, run_with_pause, saved_checkpoint, serve_lines, ten_records, with_service,
+  without_service, write_folder, write_ten_records,
+}
 
 with scenarios
 with Peers = FakeAudit {}
 
-fn with_service(numbers: [Int], scene: fn()) {
-  Peers.numbers = copy numbers
-  settings: [Str] = ["AUDIT_URL={peer_address("audit")}", "AUDIT_TOKEN=placeholder-token"]
+// `main` is private, so the scenes in other files run it through this.
+pub fn run_scene(settings: [Str], scene: fn()) {
   scenarios.run(main, autostart: false, settings: settings, scene)
 }
-
-fn run_export() -> CommandResult { run_command("--page-size 3 out") }
-
-fn output_text() -> Text? { read_file("out/records.ndjson") }
-
-fn late_text() -> Text? { read_file("out/late.ndjson") }
 
 // ## Exporting
 
@@ -96,8 +92,7 @@ test "running a finished export again adds the new records" {
 // Exports these lines as one page and then rescans them, and expects to get just those lines.
 fn expect_all_kept(lines: [Text]) {
   with_service([], () => {
-    body = json.object().raw_list("records", lines).raw("next_cursor", "null").finish()
-    set_peer_behavior("audit", Behavior { body })
+    serve_lines(lines)
     expect run_export() == CommandResult { stdout: "kept {lines.size}, dropped 0, late 0\n" }
     expect run_export() == CommandResult { stdout: "kept 0, dropped {lines.size}, late 0\n" }
     expect output_text() == lines.join("\n") + "\n"
@@ -126,8 +121,7 @@ test "a page of 500 records of 10,000 bytes each is accepted" {
   })
 
   with_service([], () => {
-    body = json.object().raw_list("records", lines).raw("next_cursor", "null").finish()
-    set_peer_behavior("audit", Behavior { body })
+    serve_lines(lines)
     expect run_command("out") == CommandResult { stdout: "kept 500, dropped 0, late 0\n" }
     expect output_text() == lines.join("\n") + "\n"
   })
@@ -205,7 +199,7 @@ test "a second run is refused at once, even while the first is waiting for its g
 
     began = Clock.now()
     second = run_command("--rate 6 out")
-    expect second.exit_code == 1 and second.stderr.contains("another export is using")
+    expect is_refusal(second, "another export is using")
     expect Clock.now() - began < 100ms and Peers.times.is_empty()
     expect first.wait_for_exit(1m) == 0 and Peers.times.size == 1
   })
@@ -232,10 +226,6 @@ fn gaps_between(times: [Moment]) -> List<Duration> {
 }
 
 // ## Failures
-
-fn saved_checkpoint() -> checkpoint.Checkpoint? {
-  json.decode<checkpoint.Checkpoint>(try read_file("out/checkpoint.json"))
-}
 
 fn expect_checkpoint_is_in_file() {
   key = saved_checkpoint()?.last_key else return
@@ -333,7 +323,7 @@ test "a 410 on the first page is a refusal, since there's no cursor to expire" {
   with_service([1, 2], () => {
     Peers.script = [:status(410)]
     run = run_export()
-    expect run.exit_code == 1 and run.stderr.contains("410") and not run.stderr.contains("expired")
+    expect is_refusal(run, "410") and not run.stderr.contains("expired")
     expect Peers.times.size == 1 and Peers.refused_at == [0]
   })
 }
@@ -343,7 +333,7 @@ test "of two exports to one folder at once, one is refused" {
     set_peer("audit", :slow(20s))  // So the first is still going when the second starts.
     runs = simulate(only: [], () => tasks.map_index(2, _ => run_export()))
     expect runs.count(run => run == CommandResult { stdout: "kept 4, dropped 0, late 0\n" }) == 1
-    expect runs.count(run => run.exit_code == 1 and run.stderr.contains("another export")) == 1
+    expect runs.count(run => is_refusal(run, "another export")) == 1
     expect output_text() == sample_file([1, 2, 3, 4])
   })
 }
@@ -357,7 +347,7 @@ test "a refusal, a malformed page or a circle of cursors ends the run with 1" {
   with_service([], () => {
     set_peer_behavior("audit", behavior)
     run = run_export()
-    expect run.exit_code == 1 and run.stdout == "" and run.stderr.contains(message)
+    expect is_refusal(run, message)
     expect not run.stderr.contains("placeholder-token")
     expect output_text() == ""
   })
@@ -370,8 +360,7 @@ test "a folder with records in it isn't used for another service" {
     expect run_command(elsewhere).stderr.contains("404")
     expect run_export().exit_code == 0
 
-    run = run_command(elsewhere)
-    expect run.exit_code == 1 and run.stderr.contains("another service's records")
+    expect_refusal(elsewhere, "another service's records")
     expect run_command("AUDIT_URL={peer_address("audit")}/ out").exit_code == 0
   })
 }
@@ -381,7 +370,7 @@ test "the token isn't sent over plain http to another machine" {
     each("audit.example", "10.0.0.7", "[2001:db8::7]", "127.0.0.1.example", "localhost.example")
   with_service([1], () => {
     run = run_command("AUDIT_URL=http://{host} out")
-    expect run.exit_code == 2 and run.stderr.contains("https")
+    expect is_refusal(run, "https", exit_code: 2)
     expect not run.stderr.contains("placeholder-token")
 
     // The address is refused for its scheme alone. Over https, the run tries to reach it.
@@ -398,8 +387,7 @@ test "a wrong option or setting ends the run with 2" {
       ("AUDIT_URL= out", "AUDIT_URL"),
       ("AUDIT_TOKEN= out", "AUDIT_TOKEN"),
     ] {
-      run = run_command(arguments)
-      expect run.exit_code == 2 and run.stdout == "" and run.stderr.contains(name)
+      expect_refusal(arguments, name, exit_code: 2)
     }
 
     expect output_text() is none
@@ -433,10 +421,6 @@ test "a late record is still counted after the scan starts again, but not by the
   })
 }
 
-fn all_files() -> List<Text?> {
-  [output_text(), late_text(), read_file("out/checkpoint.json")]
-}
-
 test "if the saved cursor is refused, the scan starts again" {
   status = each(400, 404, 422)
   with_service([1, 2, 3, 4, 5, 6, 7], () => {
@@ -453,8 +437,8 @@ test "if the first page is refused too, the folder stays as it was" {
     Peers.script = [:page, :status(403), :status(400), :status(400)]
     expect run_export().exit_code == 1
 
-    had = all_files()
-    expect run_export().exit_code == 1 and Peers.refused_at == [3, 3, 0] and all_files() == had
+    had = folder_files()
+    expect run_export().exit_code == 1 and Peers.refused_at == [3, 3, 0] and folder_files() == had
     expect run_export() == CommandResult { stdout: "kept 7, dropped 0, late 0\n" }
     expect Peers.positions == [0, 3, 6]
   })
@@ -584,64 +568,13 @@ test "whatever interrupts a scan that starts again, it counts what the files gai
 
 // ## Delivering
 
-fn write_folder(folder: SampleFolder) {
-  scenarios.main_host().run_function(() => folder.write("out"))
-}
-
-// These have ties, offsets and a leap second, and are on each side of both ends of a quarter.
-const ten_records: List<Entry> = [
-  :before_leap,
-  :leap,
-  :new_year,
-  :capital_b,
-  :a,
-  :b,
-  :accented,
-  :march_end,
-  :april_start,
-  :may_2027,
-]
-
-// Three of the ten are late.
-fn write_ten_records() {
-  folder = folder_of([:leap, :new_year, :capital_b, :b, :accented, :april_start, :may_2027], late: [
-    :march_end,
-    :before_leap,
-    :a,
-  ])
-  write_folder(SampleFolder { ..folder, has_unsaved_ends: true })
-}
-
-const receipt_for_ten = receipt(
-  "delivered 10, late 3, outside 0",
-  "d3897bd0b15f34b38ed9d7f1b9d5bd9ee5ed775057c55239826f97886c4f3f53",
-)
-
-// Neither AUDIT_URL nor AUDIT_TOKEN is set.
-fn without_service(scene: fn()) { scenarios.run(main, autostart: false, scene) }
-
-// Runs the command, and expects it to leave the folder as it was.
-fn run_reader(arguments: Str) -> CommandResult {
-  had = all_files()
-  run = run_command(arguments)
-  expect all_files() == had
-  run
-}
-
-fn expect_refusal(options: Str, exit_code: Int, words: Str) {
-  run = run_reader("--deliver q.ndjson {options} out")
-  expect run.exit_code == exit_code and run.stdout == "" and run.stderr.contains(words)
-  expect read_file("q.ndjson") is none
-}
-
 test "a delivery has both files' records in order, and isn't replaced by the next" {
   without_service(() => {
     write_ten_records()
     expect run_reader("--deliver all.ndjson out") == CommandResult { stdout: receipt_for_ten }
     expect read_file("all.ndjson") == entry_file(ten_records)
 
-    run = run_reader("--deliver all.ndjson --from 2027-05-01 out")
-    expect run.exit_code == 1 and run.stdout == "" and run.stderr.contains("already exists")
+    expect_refusal("--deliver all.ndjson --from 2027-05-01 out", "already exists")
     expect read_file("all.ndjson") == entry_file(ten_records)
   })
 }
@@ -682,14 +615,14 @@ test "an unfinished scan or a wrong line stops a delivery" {
   without_service(() => {
     folder = folder_of([:capital_b, :b, :may_2027])
     write_folder(SampleFolder { ..folder, next_cursor: "2" })
-    expect_refusal("", 1, "unfinished")
+    expect_refusal("--deliver q.ndjson out", "unfinished")
 
     write_folder(folder_of([:before_leap, :b, :capital_b, :april_start, :may_2027]))
-    expect_refusal("--before 2027-01-01", 1, "records.ndjson line 3")
+    expect_refusal("--deliver q.ndjson --before 2027-01-01 out", "records.ndjson line 3")
 
     b_again = `{"time":"2027-02-01T14:00:00+02:00","id":"b","action":"sign-in"}`
     write_folder(SampleFolder { ..folder, late: "{Entry.before_leap.line}\n{b_again}\n" })
-    expect_refusal("", 1, "late.ndjson line 2")
+    expect_refusal("--deliver q.ndjson out", "late.ndjson line 2")
   })
 }
 
@@ -737,7 +670,7 @@ test "a delivery makes no request, and doesn't wait for --rate" {
 test "whatever interrupts a delivery, its file is whole or missing, and the folder is as it was" {
   without_service(() => {
     write_ten_records()
-    had = all_files()
+    had = folder_files()
     run = simulate(() => run_command("--deliver all.ndjson out"))
     scenarios.power_loss()
 
@@ -747,20 +680,9 @@ test "whatever interrupts a delivery, its file is whole or missing, and the fold
     }
 
     expect run.exit_code != 0 or run.stdout == receipt_for_ten
-    expect read_file("all.ndjson") == entry_file(ten_records) and all_files() == had
+    expect read_file("all.ndjson") == entry_file(ten_records) and folder_files() == had
     expect scenarios.count_files_containing(Entry.before_leap.line) == 2  // No draft is left.
   })
-}
-
-const max_operations = 40
-
-// Pauses the command before each of its file operations in turn, and does something meanwhile.
-fn run_with_pause<T>(arguments: Str, meanwhile: concurrent fn() -> T) -> (CommandResult, T?) {
-  operation = each(1..=max_operations)
-  outcome =
-    sim.pause_at_file_operation(operation, 1m, () => run_command(arguments), _ => meanwhile())
-  if operation == max_operations { expect outcome.1 is none }  // So none was left out.
-  outcome
 }
 
 test "whenever something takes the file's name, it isn't replaced" {
@@ -773,7 +695,7 @@ test "whenever something takes the file's name, it isn't replaced" {
     })
 
     if was_taken == true {
-      expect run.exit_code == 1 and run.stdout == "" and run.stderr.contains("already exists")
+      expect is_refusal(run, "already exists")
       expect read_file("all.ndjson") == "theirs"
       expect scenarios.count_files_containing(Entry.before_leap.line) == 1
     } else {
@@ -790,7 +712,7 @@ test "of two deliveries at once, both succeed unless they're to the same file" {
       tasks.map(["all.ndjson", other_name], name => run_command("--deliver {name} out"))
     })
 
-    refused = runs.count(run => run.exit_code == 1 and run.stderr.contains("already exists"))
+    refused = runs.count(run => is_refusal(run, "already exists"))
     expect refused == if other_name == "all.ndjson" { 1 } else { 0 }
     expect runs.count(run => run == CommandResult { stdout: receipt_for_ten }) == 2 - refused
     expect ["all.ndjson", other_name].all(name => read_file(name) == entry_file(ten_records))
@@ -804,7 +726,7 @@ test "a delivery is refused at once during an export, even before its first page
     _ = tasks.sleep(5s)
 
     began = Clock.now()
-    expect_refusal("", 1, "an export is using")
+    expect_refusal("--deliver q.ndjson out", "an export is using")
     expect Clock.now() - began < 100ms and rescan.wait_for_exit(1m) == 0
   })
 }
@@ -821,7 +743,7 @@ test "of a rescan and a delivery at once, one is refused, or else they take turn
     match read_file("q.ndjson") {
       some(text) => expect run.exit_code == 0
         and (text == sample_file([2, 4, 6, 8]) or text == sample_file(Peers.numbers))
-      none => expect run.exit_code == 1 and run.stderr.contains("an export is using")
+      none => expect is_refusal(run, "an export is using")
     }
   })
 }
@@ -834,10 +756,6 @@ fn five_months() -> SampleFolder {
 }
 
 const replace_q1 = "--deliver q1.ndjson --replace --from 2027-01-01 --before 2027-04-01 out"
-
-fn is_taken(run: CommandResult) -> Bool {
-  run.exit_code == 1 and run.stdout == "" and run.stderr.contains("already exists")
-}
 
 test "a file is replaced only with --replace, and even by an empty one" {
   without_service(() => {
@@ -852,7 +770,10 @@ test "a file is replaced only with --replace, and even by an empty one" {
 
     expect read_file("q1.ndjson") == entry_file([:jan_2027, :feb_2027, :mar_2027])
 
-    expect is_taken(run_reader("--deliver q1.ndjson --from 2027-01-01 --before 2027-04-01 out"))
+    expect_refusal(
+      "--deliver q1.ndjson --from 2027-01-01 --before 2027-04-01 out",
+      "already exists",
+    )
     expect read_file("q1.ndjson") == entry_file([:jan_2027, :feb_2027, :mar_2027])
 
     run = run_reader("--deliver q1.ndjson --replace --from 2027-07-01 --before 2027-10-01 out")
@@ -883,30 +804,24 @@ test "--replace needs no old file" {
   })
 }
 
-fn expect_old_file_stays(arguments: Str, exit_code: Int, words: Str) {
-  write_file("q1.ndjson", entry_file([:feb_2027, :mar_2027]))
-  run = run_reader(arguments)
-  expect run.exit_code == exit_code and run.stdout == "" and run.stderr.contains(words)
-  expect read_file("q1.ndjson") == entry_file([:feb_2027, :mar_2027])
-}
-
 test "a refusal leaves the old file as it was" {
   without_service(() => {
-    expect_old_file_stays(replace_q1, 1, "no such file")
+    write_file("q1.ndjson", entry_file([:feb_2027, :mar_2027]))
+    expect_refusal(replace_q1, "no such file")
 
     write_folder(SampleFolder { ..five_months(), next_cursor: "2" })
-    expect_old_file_stays(replace_q1, 1, "unfinished")
+    expect_refusal(replace_q1, "unfinished")
 
     write_folder(folder_of([:dec_2026, :mar_2027, :feb_2027, :apr_2027], late: [:jan_2027]))
-    expect_old_file_stays(replace_q1, 1, "records.ndjson line 3")
+    expect_refusal(replace_q1, "records.ndjson line 3")
 
     write_folder(SampleFolder {
       ..five_months(),
       output: entry_file([:dec_2026, :feb_2027, :mar_2027]),
     })
 
-    expect_old_file_stays(replace_q1, 1, "doesn't match the checkpoint")
-    expect_old_file_stays("--deliver q1.ndjson --replace --from soon out", 2, "--from")
+    expect_refusal(replace_q1, "doesn't match the checkpoint")
+    expect_refusal("--deliver q1.ndjson --replace --from soon out", "--from", exit_code: 2)
   })
 }
 
@@ -914,7 +829,7 @@ test "--replace leaves a folder alone" {
   without_service(() => {
     write_folder(five_months())
     write_file("reports/q1.ndjson", entry_file([:feb_2027, :mar_2027]))
-    expect is_taken(run_reader("--deliver {each("reports", "reports/")} --replace out"))
+    expect_refusal("--deliver {each("reports", "reports/")} --replace out", "already exists")
     expect read_file("reports/q1.ndjson") == entry_file([:feb_2027, :mar_2027])
   })
 }
@@ -924,7 +839,7 @@ test "--replace leaves the export's own files alone, but not others in its folde
     write_ten_records()
     for folder in ["out", "./out/../out", "/here/out"] {
       for name in ["records.ndjson", "late.ndjson", "checkpoint.json"] {
-        expect is_taken(run_reader("--deliver {folder}/{name} --replace out"))
+        expect_refusal("--deliver {folder}/{name} --replace out", "already exists")
       }
     }
 
@@ -955,7 +870,7 @@ test "whatever interrupts a replacement, the file is the whole old one or the wh
   without_service(() => {
     write_ten_records()
     write_file("all.ndjson", "old\n")
-    had = all_files()
+    had = folder_files()
     run = simulate(() => run_command("--deliver all.ndjson --replace out"))
     is_new = read_file("all.ndjson") == entry_file(ten_records)
     expect is_new or read_file("all.ndjson") == "old\n"
@@ -967,7 +882,7 @@ test "whatever interrupts a replacement, the file is the whole old one or the wh
       expect run_command("--deliver all.ndjson --replace out").stdout == receipt_for_ten
     }
 
-    expect read_file("all.ndjson") == entry_file(ten_records) and all_files() == had
+    expect read_file("all.ndjson") == entry_file(ten_records) and folder_files() == had
     expect scenarios.count_files_containing(Entry.before_leap.line) == 2  // No draft is left.
   })
 }
@@ -998,7 +913,7 @@ test "two replacements at once leave the whole file of one that succeeded" {
       )
     })
 
-    expect [early, late].all(run => run.exit_code == 0 or is_taken(run))
+    expect [early, late].all(run => run.exit_code == 0 or is_refusal(run, "already exists"))
     expect (early.exit_code == 0 and read_file("q.ndjson") == entry_file(ten_records[..8]))
       or (late.exit_code == 0 and read_file("q.ndjson") == entry_file([:april_start, :may_2027]))
   })
@@ -1088,23 +1003,20 @@ test "whatever is sent, a scan is short unless it has had the newest record sinc
   })
 }
 
-fn expect_receipt(options: Str, printed: Text, delivered: [Entry]) {
+fn expect_delivery(options: Str, delivered: [Entry], printed: Text) {
   expect run_reader("--deliver q.ndjson {options} out") == CommandResult { stdout: printed }
   expect read_file("q.ndjson") == entry_file(delivered)
   scenarios.remove_file("q.ndjson")
 }
 
 const feb_to_may: List<Entry> = [:feb_2026, :mar_2026, :apr_2026, :may_2026]
+const all_four = "delivered 4, late 0, outside 0"
 const feb_to_may_hash = "61785229295fbc7f49f8c69b7a6e88ab8cf366995537a12e2004ab9b58a6188d"
 
 test "a short scan's warning is on every receipt, between those on shifts and on the range" {
   without_service(() => {
     write_folder(SampleFolder { ..folder_of(feb_to_may), furthest_line: none })
-    expect_receipt(
-      "",
-      receipt("delivered 4, late 0, outside 0", feb_to_may_hash, [short_warning]),
-      feb_to_may,
-    )
+    expect_delivery("", feb_to_may, receipt(all_four, feb_to_may_hash, [short_warning]))
 
     write_folder(SampleFolder {
       ..folder_of(feb_to_may, late: [:jan_2026]),
@@ -1112,10 +1024,10 @@ test "a short scan's warning is on every receipt, between those on shifts and on
     })
 
     hash = "0c0eacd911169a0c755c6c704138c66bd03cb2a2fd4fe8eb53b0fbf0765e3744"
-    expect_receipt(
+    expect_delivery(
       "--before 2026-03-01",
-      receipt("delivered 2, late 1, outside 3", hash, [short_warning]),
       [:jan_2026, :feb_2026],
+      receipt("delivered 2, late 1, outside 3", hash, [short_warning]),
     )
 
     write_folder(SampleFolder {
@@ -1124,15 +1036,11 @@ test "a short scan's warning is on every receipt, between those on shifts and on
       has_shifted: true,
     })
 
-    expect_receipt(
-      "--before 2026-07-01",
-      receipt("delivered 4, late 0, outside 0", feb_to_may_hash, [
-        shift_warning,
-        short_warning,
-        no_record_warning,
-      ]),
-      feb_to_may,
-    )
+    expect_delivery("--before 2026-07-01", feb_to_may, receipt(all_four, feb_to_may_hash, [
+      shift_warning,
+      short_warning,
+      no_record_warning,
+    ]))
   })
 }
 
@@ -1140,16 +1048,14 @@ test "a scan that reached the last key gives no warning" {
   without_service(() => {
     write_folder(folder_of(feb_to_may, late: [:jan_2026]))
     hash = "77c2aca4a02944ea8f6e8fa4d168a332241dd4be275b80a7ba44f9b32cb3eb70"
-    expect_receipt("", receipt("delivered 5, late 1, outside 0", hash), [
-      :jan_2026,
-      :feb_2026,
-      :mar_2026,
-      :apr_2026,
-      :may_2026,
-    ])
+    expect_delivery(
+      "",
+      [:jan_2026, :feb_2026, :mar_2026, :apr_2026, :may_2026],
+      receipt("delivered 5, late 1, outside 0", hash),
+    )
 
     write_folder(folder_of(feb_to_may))
-    expect_receipt("", receipt("delivered 4, late 0, outside 0", feb_to_may_hash), feb_to_may)
+    expect_delivery("", feb_to_may, receipt(all_four, feb_to_may_hash))
   })
 }
 
@@ -1162,8 +1068,7 @@ fn set_clock(to: Moment) { scenarios.move_clock(to - machine_time()) }
 test "a record that's dated far ahead doesn't hide that the range isn't over" {
   with_service([], () => {
     lines = [Text(`{"time":"2027-01-07T09:00:00Z","id":"a1"}`), Text(Entry.far_ahead.line)]
-    body = json.object().raw_list("records", lines).raw("next_cursor", "null").finish()
-    set_peer_behavior("audit", Behavior { body })
+    serve_lines(lines)
     set_clock(time.Timestamp.parse("2027-01-07T12:00:00Z").moment())
     expect run_export() == CommandResult { stdout: "kept 2, dropped 0, late 0\n" }
 
@@ -1193,10 +1098,11 @@ test "a folder from an earlier version doesn't say when its scan ended, so it ge
     }
 
     hash = "061382e43539d5ef40f805e399f40befbab0be2d37db460d20ad8df4b1e069be"
-    expect_receipt("--before 2098-01-01", receipt("delivered 2, late 0, outside 1", hash), [
-      :feb_2026,
-      :mar_2026,
-    ])
+    expect_delivery(
+      "--before 2098-01-01",
+      [:feb_2026, :mar_2026],
+      receipt("delivered 2, late 0, outside 1", hash),
+    )
   })
 }
 
@@ -1295,17 +1201,13 @@ test "wherever an export is killed, all that it has made is private, drafts incl
 
 // ## Folders that can't be synced
 
-fn is_refused_as_unsynced(run: CommandResult) -> Bool {
-  run.exit_code == 1 and run.stdout == "" and run.stderr.contains("can't be synced")
-}
-
 test "a delivery to a folder that can't be synced is refused, and leaves it as it was" {
   (option, old_file) = each<(Str, Text?)>(("", none), ("--replace", none), ("--replace", "old\n"))
   without_service(() => {
     write_ten_records()
     if old_file is some(text) { write_file("inbox/q", text) }
     make_folder("inbox", 0o300)
-    expect is_refused_as_unsynced(run_reader("--deliver inbox/q {option} out"))
+    expect_refusal("--deliver inbox/q {option} out", "can't be synced")
 
     set_mode("inbox", 0o700)
     expect read_file("inbox/q") == old_file and names_in("inbox").all(name => name == "q")
@@ -1318,7 +1220,8 @@ test "so is an export that would add a name to one, before its first request" {
   folder = each("inbox", "inbox/", "inbox/new", "inbox/new/", "/here/inbox/new/deeper")
   with_service([1, 2], () => {
     make_folder("inbox", 0o300)
-    expect is_refused_as_unsynced(run_command(folder)) and Peers.times.is_empty()
+    expect_refusal(folder, "can't be synced")
+    expect Peers.times.is_empty()
 
     set_mode("inbox", 0o700)
     expect names_in("inbox").is_empty()
