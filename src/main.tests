@@ -4,22 +4,18 @@ import io
 import sim
 import tasks
 import time
-import server/scenarios {
-  Behavior, CommandResult, Peers, peer_address, read_file, run_command, set_peer, set_peer_behavior,
-  start_command, write_file,
-}
-import ./record { RecordKey }
+import server/scenarios { CommandResult, Peers, read_file, run_command, start_command, write_file }
 import ./sample_folder { SampleFolder, folder_of }
-import ./samples { Entry, entry_file, sample_file, sample_line }
-import ./scenes/fake_audit { FakeAudit, Turn }
-import ./scenes/wording {
-  early_warning, expiry_note, no_record_warning, one_late_note, receipt, refusal_note, shift_note,
-  shift_warning, short_note, short_warning,
-}
+import ./samples { Entry, entry_file, sample_file }
+import ./scenes/fake_audit { FakeAudit, Turn, TurnCount }
 import ./scenes/helpers {
-  expect_refusal, folder_files, is_refusal, late_text, output_text, receipt_for_ten, run_export,
-  run_reader, run_with_pause, saved_checkpoint, serve_lines, ten_records, with_service,
-  without_service, write_folder, write_ten_records,
+  expect_refusal, folder_files, is_refusal, output_text, receipt_for_ten, run_export, run_reader,
+  run_with_pause, saved_checkpoint, serve_lines, ten_records, with_service, without_service,
+  write_folder, write_ten_records,
+}
+import ./scenes/wording {
+  early_warning, expiry_note, no_record_warning, one_late_note, receipt, shift_note, shift_warning,
+  short_note, short_warning,
 }
 
 with scenarios
@@ -28,354 +24,6 @@ with Peers = FakeAudit {}
 // `main` is private, so the scenes in other files run it through this.
 pub fn run_scene(settings: [Str], scene: fn()) {
   scenarios.run(main, autostart: false, settings: settings, scene)
-}
-
-// ## Exporting
-
-test "every record is written, in order" {
-  with_service([1, 2, 3, 4, 5, 6, 7], () => {
-    expect run_export() == CommandResult { stdout: "kept 7, dropped 0, late 0\n" }
-    expect output_text() == sample_file([1, 2, 3, 4, 5, 6, 7])
-    expect Peers.positions == [0, 3, 6]
-  })
-}
-
-test "a page has 500 records unless --page-size is given" {
-  with_service(List.filled_by(501, number => number), () => {
-    expect run_command("out").exit_code == 0 and Peers.positions == [0, 500]
-  })
-}
-
-test "a service with no records gives an empty file" {
-  with_service([], () => {
-    expect run_export() == CommandResult { stdout: "kept 0, dropped 0, late 0\n" }
-    expect output_text() == ""
-  })
-}
-
-test "records that arrive ahead of the export are kept, and repeats are dropped" {
-  with_service([10, 20, 30, 40, 50], () => {
-    Peers.script = [:page_then([5, 35, 60])]
-    expect run_export()
-      == CommandResult { stdout: "kept 7, dropped 1, late 0\n", stderr: shift_note }
-    expect output_text() == sample_file([10, 20, 30, 35, 40, 50, 60])
-  })
-}
-
-test "a record that turns up behind the checkpoint goes to the late file" {
-  with_service([10, 20, 30, 40], () => {
-    Peers.script = [:page_then([5, 25])]
-    expect run_export()
-      == CommandResult { stdout: "kept 4, dropped 2, late 1\n", stderr: one_late_note + shift_note }
-
-    expect output_text() == sample_file([10, 20, 30, 40]) and late_text() == sample_file([25])
-
-    // No page had 5 in it, so it takes a rescan to find that.
-    expect run_export() == CommandResult {
-      stdout: "kept 0, dropped 6, late 1\n",
-      stderr: "audit-export: late.ndjson has 2 records\n",
-    }
-
-    expect output_text() == sample_file([10, 20, 30, 40]) and late_text() == sample_file([25, 5])
-  })
-}
-
-test "running a finished export again adds the new records" {
-  with_service([1, 2, 3, 4], () => {
-    _ = run_export()
-    Peers.numbers.push(5)
-    expect run_export() == CommandResult { stdout: "kept 1, dropped 4, late 0\n" }
-    expect output_text() == sample_file([1, 2, 3, 4, 5])
-  })
-}
-
-// Exports these lines as one page and then rescans them, and expects to get just those lines.
-fn expect_all_kept(lines: [Text]) {
-  with_service([], () => {
-    serve_lines(lines)
-    expect run_export() == CommandResult { stdout: "kept {lines.size}, dropped 0, late 0\n" }
-    expect run_export() == CommandResult { stdout: "kept 0, dropped {lines.size}, late 0\n" }
-    expect output_text() == lines.join("\n") + "\n"
-  })
-}
-
-test "ids that differ only in half a surrogate pair are different records" {
-  expect_all_kept([
-    `{"time":"2027-01-07T00:00:00Z","id":"a\ud83d"}`,
-    `{"time":"2027-01-07T00:00:00Z","id":"a\ud83e"}`,
-  ])
-}
-
-test "a leap second's records come before those of the next second" {
-  expect_all_kept([
-    `{"time":"2016-12-31T23:59:60.5Z","id":"a"}`,
-    `{"time":"2017-01-01T00:00:00.2Z","id":"b"}`,
-    `{"time":"2017-01-01T00:00:00.5Z","id":"a"}`,
-  ])
-}
-
-test "a page of 500 records of 10,000 bytes each is accepted" {
-  lines = List.filled_by(500, number => {
-    start = `{"time":"2027-01-07T00:00:00Z","id":"` + number.zero_pad(3) + `","note":"`
-    start.pad_end(9_998, 'x') + `"}`
-  })
-
-  with_service([], () => {
-    serve_lines(lines)
-    expect run_command("out") == CommandResult { stdout: "kept 500, dropped 0, late 0\n" }
-    expect output_text() == lines.join("\n") + "\n"
-  })
-}
-
-type Number = Int where 0 <= it < 30
-type Batches = List<List<Number>> where it.size <= 6
-
-test "a skip is always reported, and a rescan finds it" (batches: Batches) {
-  with_service([4, 8, 12, 16, 20, 24, 28], () => {
-    Peers.script = batches.map(batch => Turn.page_then(batch.map(number => Int(number))))
-    run = run_export()
-    written = (output_text() else "") + (late_text() else "")
-    is_complete = Peers.last_seen.all(number => written.contains(sample_line(number)))
-    expect run.exit_code == 0 and is_complete == not run.stderr.contains(shift_note)
-
-    Peers.script = []
-    expect not run_export().stderr.contains(shift_note)
-    both_files = (output_text() else "") + (late_text() else "")
-    expect both_files.lines().sorted() == sample_file(Peers.numbers).lines().sorted()
-  })
-}
-
-// ## The rate
-
-test "requests are spaced for --rate, or for the service's 300 a minute" {
-  (option, rate) = each(("", 300), ("--rate 1", 1), ("--rate 7", 7), ("--rate 600", 600))
-  with_service([1, 2, 3, 4, 5, 6], () => {
-    // A retry counts too, and so does starting again.
-    Peers.script = [:page, :page, :status(503), :page, :page, :status(410)]
-    expect run_command("{option} --page-size 1 out").exit_code == 0 and Peers.refused_at == [2, 4]
-
-    gaps = gaps_between(Peers.times)
-    expect gaps.size == 11 and gaps.all(gap => gap * rate >= 1m)
-
-    // It isn't needlessly slow, either. The client adds a margin of up to a tenth.
-    expect gaps.any(gap => gap * rate < 70s)
-  })
-}
-
-test "a loop that restarts the command keeps to the rate" {
-  with_service([1], () => {
-    for _ in 0..3 { expect run_export().exit_code == 0 }
-    expect gaps_between(Peers.times).all(gap => gap >= 200ms)
-  })
-}
-
-type Ending = finished | refused_at_first | refused_later
-type Endings = List<Ending> where it.size <= 4
-type DrawnRate = Int where 1 <= it <= 600
-
-test "however each run on a folder ends, the requests of all of them keep to the rate" (
-  endings: Endings,
-  rate: DrawnRate,
-) {
-  with_service([1, 2], () => {
-    for ending in endings + [:finished] {
-      Peers.script = match ending {
-        :finished => []
-        :refused_at_first => [:status(403)]
-        :refused_later => [:page, :status(403)]
-      }
-
-      _ = run_command("--rate {rate} --page-size 1 out")
-    }
-
-    expect gaps_between(Peers.times).all(gap => gap * rate >= 1m)
-  })
-}
-
-test "a second run is refused at once, even while the first is waiting for its gap" {
-  with_service([1], () => {
-    first = start_command("--rate 6 out")
-    _ = tasks.sleep(9s)
-
-    began = Clock.now()
-    second = run_command("--rate 6 out")
-    expect is_refusal(second, "another export is using")
-    expect Clock.now() - began < 100ms and Peers.times.is_empty()
-    expect first.wait_for_exit(1m) == 0 and Peers.times.size == 1
-  })
-}
-
-test "whenever a second run begins, it's refused at once or keeps to the rate" {
-  // The first run makes its two requests after about 10 and 20 seconds.
-  delay = 500ms * each(1..50)
-  with_service([1, 2], () => {
-    first = start_command("--rate 6 --page-size 1 out")
-    _ = tasks.sleep(delay)
-
-    began = Clock.now()
-    second = run_command("--rate 6 --page-size 1 out")
-    is_refused = second.stderr.contains("another export is using")
-    expect if is_refused { Clock.now() - began < 100ms } else { second.exit_code == 0 }
-    expect first.wait_for_exit(1m) == 0 and Peers.times.size == if is_refused { 2 } else { 4 }
-    expect gaps_between(Peers.times).all(gap => gap >= 10s)
-  })
-}
-
-fn gaps_between(times: [Moment]) -> List<Duration> {
-  List.filled_by(times.size - 1, i => times[i + 1] - times[i])
-}
-
-// ## Failures
-
-fn expect_checkpoint_is_in_file() {
-  key = saved_checkpoint()?.last_key else return
-  contents = scenarios.read_file_bytes("out/records.ndjson") else []
-  expect contents.split('\n').any(line => RecordKey.of_line(line) == key)
-}
-
-test "whatever interrupts an export, resuming it gives the same file" {
-  with_service([1, 2, 3, 4, 5, 6, 7], () => {
-    _ = simulate(() => run_export())
-    expect_checkpoint_is_in_file()
-
-    expect run_export().exit_code == 0
-    scenarios.power_loss()
-    expect output_text() == sample_file([1, 2, 3, 4, 5, 6, 7])
-  })
-}
-
-test "whatever interrupts an export of shifting pages, each record ends up in one file, once" {
-  with_service([10, 20, 30, 40, 50], () => {
-    Peers.script = [:page_then([5, 25, 60])]
-    _ = simulate(() => run_export())
-    expect_checkpoint_is_in_file()
-
-    for _ in 0..2 { expect run_export().exit_code == 0 }  // a resumption, and then a rescan
-    scenarios.power_loss()
-
-    // If the first page was lost, the arrivals were in time to be kept.
-    files = (output_text(), late_text())
-    expect files == (sample_file([10, 20, 30, 40, 50, 60]), sample_file([25, 5]))
-      or files == (sample_file([5, 10, 20, 25, 30, 40, 50, 60]), "")
-  })
-}
-
-test "whatever interrupts the recovery from a crash, the next run gives the same files" {
-  with_service([10, 20, 30, 40, 50], () => {
-    Peers.script = [:page_then([5, 25]), :page, :status(403)]
-    expect run_export().exit_code == 1 and Peers.refused_at == [6]
-
-    // The crash left a record that no checkpoint covers, and a torn end in each file.
-    write_file("out/records.ndjson", sample_file([10, 20, 30, 40, 50]) + `{"time":"20`)
-    write_file("out/late.ndjson", sample_file([25]) + `{"ti`)
-    recovery = simulate(() => run_export())
-    expect_checkpoint_is_in_file()
-
-    // If that run saved its last page, the next one is a rescan, which finds 5.
-    has_finished = saved_checkpoint()?.scan.next_cursor is none
-    expect has_finished or recovery.exit_code != 0
-    expect run_export().exit_code == 0
-    scenarios.power_loss()
-    expect output_text() == sample_file([10, 20, 30, 40, 50])
-    expect late_text() == sample_file(if has_finished { [25, 5] } else { [25] })
-  })
-}
-
-test "a resumed export asks for no page twice, and counts the whole scan" {
-  with_service([1, 2, 3, 4, 5, 6, 7], () => {
-    Peers.script = [:page, :page, :status(403)]
-    expect run_export().exit_code == 1
-    expect run_export() == CommandResult { stdout: "kept 7, dropped 0, late 0\n" }
-    expect Peers.positions == [0, 3, 6] and Peers.refused_at == [6]
-  })
-}
-
-test "if the saved cursor has expired, the last key is enough to resume" {
-  with_service([1, 2, 3, 4, 5, 6, 7], () => {
-    Peers.script = [:page, :page, :status(403), :status(410)]
-    expect run_export().exit_code == 1
-    expect run_export()
-      == CommandResult { stdout: "kept 7, dropped 6, late 0\n", stderr: expiry_note }
-
-    expect output_text() == sample_file([1, 2, 3, 4, 5, 6, 7]) and Peers.refused_at == [6, 6]
-  })
-}
-
-test "a service that fails every other request doesn't stop a long export" {
-  numbers = List.filled_by(100, number => number)
-  with_service(numbers, () => {
-    for _ in numbers { Peers.script.append([:status(503), :page]) }
-    expect run_command("--page-size 1 out").stdout == "kept 100, dropped 0, late 0\n"
-    expect Peers.refused_at == numbers
-  })
-}
-
-test "a run gives up when a second cursor expires" {
-  with_service([1, 2, 3, 4], () => {
-    Peers.script = [:page, :status(410), :page, :status(410)]
-    run = run_export()
-    expect run.exit_code == 1 and run.stderr.ends_with("the cursor has expired\n")
-    expect Peers.positions == [0, 0] and Peers.refused_at == [3, 3]
-  })
-}
-
-test "a 410 on the first page is a refusal, since there's no cursor to expire" {
-  with_service([1, 2], () => {
-    Peers.script = [:status(410)]
-    run = run_export()
-    expect is_refusal(run, "410") and not run.stderr.contains("expired")
-    expect Peers.times.size == 1 and Peers.refused_at == [0]
-  })
-}
-
-test "of two exports to one folder at once, one is refused" {
-  with_service([1, 2, 3, 4], () => {
-    set_peer("audit", :slow(20s))  // So the first is still going when the second starts.
-    runs = simulate(only: [], () => tasks.map_index(2, _ => run_export()))
-    expect runs.count(run => run == CommandResult { stdout: "kept 4, dropped 0, late 0\n" }) == 1
-    expect runs.count(run => is_refusal(run, "another export")) == 1
-    expect output_text() == sample_file([1, 2, 3, 4])
-  })
-}
-
-test "a refusal, a malformed page or a circle of cursors ends the run with 1" {
-  (behavior, message) = each(
-    (Behavior { response: :status(401) }, "401"),
-    (Behavior { body: `{"records":[{"id":"a"}],"next_cursor":null}` }, "records[0].time"),
-    (Behavior { body: `{"records":[],"next_cursor":"0"}` }, "circle"),
-  )
-  with_service([], () => {
-    set_peer_behavior("audit", behavior)
-    run = run_export()
-    expect is_refusal(run, message)
-    expect not run.stderr.contains("placeholder-token")
-    expect output_text() == ""
-  })
-}
-
-test "a folder with records in it isn't used for another service" {
-  with_service([1, 2], () => {
-    elsewhere = "AUDIT_URL={peer_address("elsewhere")} out"
-    set_peer("elsewhere", :status(404))
-    expect run_command(elsewhere).stderr.contains("404")
-    expect run_export().exit_code == 0
-
-    expect_refusal(elsewhere, "another service's records")
-    expect run_command("AUDIT_URL={peer_address("audit")}/ out").exit_code == 0
-  })
-}
-
-test "the token isn't sent over plain http to another machine" {
-  host =
-    each("audit.example", "10.0.0.7", "[2001:db8::7]", "127.0.0.1.example", "localhost.example")
-  with_service([1], () => {
-    run = run_command("AUDIT_URL=http://{host} out")
-    expect is_refusal(run, "https", exit_code: 2)
-    expect not run.stderr.contains("placeholder-token")
-
-    // The address is refused for its scheme alone. Over https, the run tries to reach it.
-    expect run_command("AUDIT_URL=https://{host} out").stderr.contains("can't fetch a page")
-  })
 }
 
 test "a wrong option or setting ends the run with 2" {
@@ -394,175 +42,16 @@ test "a wrong option or setting ends the run with 2" {
   })
 }
 
-// ## Starting again
+test "the token isn't sent over plain http to another machine" {
+  host =
+    each("audit.example", "10.0.0.7", "[2001:db8::7]", "127.0.0.1.example", "localhost.example")
+  with_service([1], () => {
+    run = run_command("AUDIT_URL=http://{host} out")
+    expect is_refusal(run, "https", exit_code: 2)
+    expect not run.stderr.contains("placeholder-token")
 
-test "the counts carry on when a scan starts again, and that isn't a shift" {
-  with_service([1, 2, 3, 4, 5, 6, 7], () => {
-    Peers.script = [:page, :page, :status(410)]
-    expect run_export()
-      == CommandResult { stdout: "kept 7, dropped 6, late 0\n", stderr: expiry_note }
-    expect Peers.refused_at == [6]
-  })
-}
-
-test "a late record is still counted after the scan starts again, but not by the next scan" {
-  with_service([1, 2, 3, 4, 5, 6, 7], () => {
-    Peers.script = [:more([1, 3, 4]), :more([2, 5, 6]), :status(410)]
-    expect run_export() == CommandResult {
-      stdout: "kept 6, dropped 7, late 1\n",
-      stderr: expiry_note + one_late_note,
-    }
-
-    expect output_text() == sample_file([1, 3, 4, 5, 6, 7]) and late_text() == sample_file([2])
-    expect Peers.refused_at == [6]
-
-    expect run_export()
-      == CommandResult { stdout: "kept 0, dropped 7, late 0\n", stderr: one_late_note }
-  })
-}
-
-test "if the saved cursor is refused, the scan starts again" {
-  status = each(400, 404, 422)
-  with_service([1, 2, 3, 4, 5, 6, 7], () => {
-    Peers.script = [:page, :status(403), :status(status)]
-    expect run_export().exit_code == 1
-    expect run_export()
-      == CommandResult { stdout: "kept 7, dropped 3, late 0\n", stderr: refusal_note(status) }
-    expect output_text() == sample_file([1, 2, 3, 4, 5, 6, 7]) and Peers.refused_at == [3, 3]
-  })
-}
-
-test "if the first page is refused too, the folder stays as it was" {
-  with_service([1, 2, 3, 4, 5, 6, 7], () => {
-    Peers.script = [:page, :status(403), :status(400), :status(400)]
-    expect run_export().exit_code == 1
-
-    had = folder_files()
-    expect run_export().exit_code == 1 and Peers.refused_at == [3, 3, 0] and folder_files() == had
-    expect run_export() == CommandResult { stdout: "kept 7, dropped 0, late 0\n" }
-    expect Peers.positions == [0, 3, 6]
-  })
-}
-
-test "a second refused cursor ends the run, and the next run begins there" {
-  with_service([1, 2, 3, 4, 5, 6, 7], () => {
-    Peers.script = [:page, :page, :status(410), :page, :status(422)]
-    expect run_export() == CommandResult {
-      exit_code: 1,
-      stderr: expiry_note + "audit-export: the service refused the cursor (422)\n",
-    }
-
-    expect run_export() == CommandResult { stdout: "kept 7, dropped 6, late 0\n" }
-    expect Peers.positions == [0, 3, 0, 3, 6] and Peers.refused_at == [6, 3]
-  })
-}
-
-test "a refused token ends the run, and the next run begins at the same cursor" {
-  with_service([1, 2, 3, 4, 5, 6, 7], () => {
-    Peers.script = [:page, :status(401)]
-    expect run_export().exit_code == 1 and Peers.times.size == 2
-    expect run_export() == CommandResult { stdout: "kept 7, dropped 0, late 0\n" }
-    expect Peers.positions == [0, 3, 6] and Peers.refused_at == [3]
-  })
-}
-
-test "of all the refusals of a cursor, only a 400, 404, 410 or 422 starts the scan again" {
-  status = each(400..600)
-  with_service([1, 2, 3, 4], () => {
-    Peers.script = [:page, :status(status)]
-    outcome = (run_export().exit_code, Peers.positions)
-    expect Peers.refused_at == [3]
-      and outcome == match status {
-        400 | 404 | 410 | 422 => (0, [0, 0, 3])
-        429 | 500 | 502 | 503 | 504 => (0, [0, 3])
-        else => (1, [0])
-      }
-  })
-}
-
-type TurnCount = Int where 0 <= it <= 12
-
-test "whatever the service refuses, each run goes where a simple model does" (count: TurnCount) {
-  // Three of the choices are pages, so that runs often get somewhere.
-  choices = List.filled(3, Turn.page) + [400, 401, 403, 404, 410, 422].map(n => Turn.status(n))
-  script = List.filled_by(count, _ => sim.one_of(choices))
-  with_service([1, 2, 3, 4, 5, 6, 7], () => {
-    Peers.script = script
-    var requests = 0, saved = 0, positions = List<Int>()
-    while saved < 7 {
-      var next = saved, notes = List<Text>()
-      while next < 7 {
-        turn = script.get(requests) else Turn.page
-        requests += 1
-        match turn {
-          :page => {
-            positions.push(next)
-            next += 3
-            saved = next
-          }
-          :status(status) if status is 400 | 404 | 410 | 422 and next > 0 and notes.is_empty() => {
-            notes.push(if status == 410 { expiry_note } else { refusal_note(status) })
-            next = 0
-          }
-          else => break
-        }
-      }
-
-      run = run_export()
-      expect run.exit_code == if saved < 7 { 1 } else { 0 }
-      expect run.stderr.starts_with(notes.join(""))
-      expect run.stderr.lines().size == notes.size + run.exit_code
-      expect Peers.times.size == requests and Peers.positions == positions
-    }
-
-    expect output_text() == sample_file([1, 2, 3, 4, 5, 6, 7]) and late_text() == ""
-  })
-}
-
-fn line_count(text: Text?) -> Int { (text else "").count("\n") }
-
-test "however a scan is stopped or started again, it counts what the files gained" (
-  count: TurnCount,
-) {
-  script = List.filled_by(count, _ => {
-    sim.one_of([Turn.page_then([Sim.below(30)]), :status(410), :status(403)])
-  })
-
-  with_service([4, 8, 12, 16, 20, 24, 28], () => {
-    Peers.script = script
-
-    // Each time round is one scan, and the last of them is a rescan that nothing disturbs.
-    loop {
-      is_last = Peers.script.is_empty()
-      (had_kept, had_late) = (line_count(output_text()), line_count(late_text()))
-      Peers.records_sent = 0
-      var run = run_export()
-      for _ in script {
-        if run.exit_code == 1 { run = run_export() }
-      }
-
-      (kept, late) = (line_count(output_text()) - had_kept, line_count(late_text()) - had_late)
-      expect run.stdout == "kept {kept}, dropped {Peers.records_sent - kept}, late {late}\n"
-      if is_last { break }
-    }
-
-    both_files = (output_text() else "") + (late_text() else "")
-    expect both_files.lines().sorted() == sample_file(Peers.numbers).lines().sorted()
-  })
-}
-
-test "whatever interrupts a scan that starts again, it counts what the files gained" {
-  with_service([1, 2, 3, 4, 5, 6, 7], () => {
-    Peers.script = [:more([1, 3, 4]), :more([2, 5, 6]), :status(403), :status(410)]
-    expect run_export().exit_code == 1
-
-    // If this run saves its last page, another would be a new scan.
-    _ = simulate(() => run_export())
-    if saved_checkpoint()?.scan.next_cursor is not none { expect run_export().exit_code == 0 }
-
-    counts = saved_checkpoint()?.scan.counts else panic("the scan has saved its pages")
-    expect counts.kept == 6 and output_text() == sample_file([1, 3, 4, 5, 6, 7])
-    expect counts.late == 1 and late_text() == sample_file([2]) and Peers.refused_at == [6, 6]
+    // The address is refused for its scheme alone. Over https, the run tries to reach it.
+    expect run_command("AUDIT_URL=https://{host} out").stderr.contains("can't fetch a page")
   })
 }
 

@@ -10,6 +10,9 @@ pub type Turn =
   | last(List<Int>)                // just these records, and no cursor
   | status(Int)                    // a refusal
 
+// How many turns a test draws for a script.
+pub type TurnCount = Int where 0 <= it <= 12
+
 // Each request takes the next turn from `script`, and gets a `:page` once that has run out. A
 // cursor is a position in `numbers`, so an insertion shifts the pages after it.
 pub shared type FakeAudit {
