@@ -85,13 +85,13 @@ test "a late record of any length is remembered by the next run" {
 }
 
 type Number = Int where 0 <= it < 16
-data Delivery { numbers: List<Number>, restarts_first: Bool }
+data DrawnPage { numbers: List<Number>, restarts_first: Bool }
 
-test "any pages, with any restarts, match a simple model" (deliveries: List<Delivery>) {
+test "any pages, with any restarts, match a simple model" (pages: List<DrawnPage>) {
   var runs: List<List<Page>> = [[]], kept = List<Int>(), late = List<Int>(), total = 0
-  for delivery in deliveries {
-    numbers = delivery.numbers.map(number => Int(number))
-    if delivery.restarts_first { runs.push([]) }
+  for page in pages {
+    numbers = page.numbers.map(number => Int(number))
+    if page.restarts_first { runs.push([]) }
     runs[runs.size - 1].push(page_of(numbers, "more"))
 
     total += numbers.size
@@ -101,7 +101,7 @@ test "any pages, with any restarts, match a simple model" (deliveries: List<Deli
     }
   }
 
-  for pages in runs { _ = add_pages(pages) }
+  for run in runs { _ = add_pages(run) }
   expect output_text() == sample_file(kept) and late_text() == sample_file(late)
   expect add_pages([]).scan.counts
     == Counts { kept: kept.size, dropped: total - kept.size, late: late.size }

@@ -133,7 +133,7 @@ test "a file that's shorter than its checkpoint says is refused" {
   expect refusal(Range {}).contains("{name} line")
 }
 
-test "so is an output file that doesn't end with the checkpoint's key" {
+test "an output file that doesn't end with the checkpoint's key is refused" {
   (output, last_line) = each<(Text, Text?)>(
     (sample_file([3, 4]), sample_line(3)),
     (sample_file([3, 4]), sample_line(5)),

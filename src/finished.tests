@@ -35,7 +35,7 @@ test "a missing folder is refused, and isn't created" {
   expect is_refused_with("no such file") and not io.exists("out")
 }
 
-test "so is a file that's missing, or is a folder" {
+test "a folder is refused if one of its files is missing, or is itself a folder" {
   export_page([1], none)
   name = each("records.ndjson", "late.ndjson", "checkpoint.json")
   io.remove("out/{name}")
@@ -51,27 +51,27 @@ test "a damaged checkpoint is refused" {
   expect is_refused_with("damaged")
 }
 
-test "it keeps an export out, but not another reader" {
+test "a reader keeps an export out, but not another reader" {
   export_page([1], none)
   _first = Finished.open("out")
   _second = Finished.open("out")
   expect export_page([2], none) fails error.Error(e) and "{e}".contains("a delivery")
 }
 
-test "an export keeps it out" {
+test "an export keeps a reader out" {
   export_page([1], none)
   _export = Archive.open("out", "fingerprint")
   expect is_refused_with("an export is using")
 }
 
-test "the folder may be read-only" {
+test "a read-only folder can be opened for reading" {
   export_page([1], none)
   for name in io.list_names("out") { file_details.chmod("out/{name}", 0o400) }
   file_details.chmod("out", 0o500)
   expect Finished.open("out").checkpoint.last_key == sample_key(1)
 }
 
-test "its own files are known however they're spelled, and links to them aren't its own" {
+test "a folder's own files are known however they're spelled, and links to them aren't its own" {
   export_page([1], none)
   name = each("records.ndjson", "late.ndjson", "checkpoint.json")
   io.make_folders("backup")
@@ -100,7 +100,7 @@ test "its own files are known however they're spelled, and links to them aren't 
   }
 }
 
-test "if one of its files is a symbolic link, the file that it leads to is its own" {
+test "if one of a folder's files is a symbolic link, the file that it leads to is the folder's own" {
   export_page([1], none)
   io.rename("out/records.ndjson", "out/moved")
   file_details.make_symlink("moved", "out/records.ndjson")

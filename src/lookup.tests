@@ -10,7 +10,7 @@ fn file_with(contents: Str) -> io.File {
 
 type Number = Int where 0 <= it < 40
 
-test "finds what a plain search finds" (written: List<Number>, asked: List<Number>) {
+test "a lookup finds what a plain search finds" (written: List<Number>, asked: List<Number>) {
   var numbers = written.map(number => Int(number)).sorted()
   numbers.dedup()
   contents = sample_file(numbers)

@@ -82,13 +82,13 @@ test "a disk that can't sync folders is refused at the start, and so is one that
   expect io.list_names(".").is_empty()
 }
 
-test "the draft's sync stops it if it fails" {
+test "publishing fails if the draft can't be synced" {
   var file = NewFile.create("out")
   Fs.syncs_before_failure = 0
   expect file.publish() fails io.Error { .. }
 }
 
-test "so does the folder's, whatever the reason" {
+test "publishing fails if the folder can't be synced, whatever the reason" {
   var file = NewFile.create("out")
   if each(true, false) { Fs.can_sync_folders = false } else { Fs.syncs_before_failure = 1 }
   expect file.publish() fails error.Error(e) and "{e}".contains("can't be synced")

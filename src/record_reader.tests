@@ -12,7 +12,7 @@ fn read_all(contents: [u8], size: Size) -> List<Record> {
   records
 }
 
-test "it reads the checkpointed records, and nothing after them" {
+test "a reader gives the checkpointed records, and nothing after them" {
   checkpointed = sample_file(each([], [3, 1, 2]))
   contents = checkpointed + each("", sample_file([4]), `{"ti`)
   expect lines.as_lines(read_all(contents, checkpointed.size)) == checkpointed
@@ -33,7 +33,7 @@ test "a line that isn't a whole record is named" {
     and "{e}" == "my folder/late.ndjson line 3 isn't a whole record"
 }
 
-test "so is one that the checkpoint covers only part of, or that isn't there" {
+test "a line is named if the checkpoint covers only part of it, or if it isn't there" {
   contents = sample_file([1, 2])
   expect read_all(contents, contents.size - 1) fails WrongLine { number: 2, .. }
   expect read_all(contents, contents.size + 1) fails WrongLine { number: 3, .. }

@@ -217,7 +217,7 @@ test "any record in a page is one line that gives its key back" (
   expect_reads_back(json.pretty(source))
 }
 
-test "so is one with an odd time or id, or a name twice" {
+test "a record with an odd time or id, or a name twice, is one line that gives its key back" {
   when = each(
     "0000-01-01T00:00:00Z",
     "9999-12-31T23:59:59.999999999Z",
@@ -238,7 +238,7 @@ test "so is one with an odd time or id, or a name twice" {
 
 // A record is two levels deeper in a page than on its own line, so the parser's limit on depth
 // falls at a different place in each.
-test "so is one that nests to any depth" {
+test "a record that nests to any depth is one line that gives its key back" {
   depth = each(0..300)
   nested = "[\n".repeat(depth) + `"\n"` + "\n]".repeat(depth)
   expect_reads_back(`{"deep": ` + nested + `, "id": "a", "time": "2027-01-01T00:00:00Z"}`)

@@ -80,7 +80,7 @@ test "a delivery to a folder that can't be synced is refused, and leaves it as i
   })
 }
 
-test "so is an export that would add a name to one, before its first request" {
+test "an export can't add a name to a folder that can't be synced, and makes no request" {
   folder = each("inbox", "inbox/", "inbox/new", "inbox/new/", "/here/inbox/new/deeper")
   with_service([1, 2], () => {
     make_folder("inbox", 0o300)
@@ -93,7 +93,7 @@ test "so is an export that would add a name to one, before its first request" {
   })
 }
 
-test "an export's folder may be inside one, if it's there already" {
+test "an export's folder may be inside one that can't be synced, if it's there already" {
   with_service([1, 2], () => {
     make_folder("inbox/out", 0o700)
     set_mode("inbox", 0o300)
