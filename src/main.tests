@@ -82,6 +82,22 @@ test "--replace without --deliver ends the run with 2, and names just the option
   })
 }
 
+test "a delivery's options without --deliver are listed in one order" {
+  with_service([1], () => {
+    for (options, message) in [
+      ("--replace", "--replace needs"),
+      ("--from 2027-01-01", "--from needs"),
+      ("--before 2027-04-01", "--before needs"),
+      ("--from 2027-01-01 --replace", "--replace and --from need"),
+      ("--before 2027-04-01 --replace", "--replace and --before need"),
+      ("--before 2027-04-01 --from 2027-01-01", "--from and --before need"),
+      ("--before 2027-04-01 --from 2027-01-01 --replace", "--replace, --from and --before need"),
+    ] {
+      expect_refusal("{options} out", "audit-export: {message} --deliver", exit_code: 2)
+    }
+  })
+}
+
 test "--help lists --replace" {
   without_service(() => {
     expect run_command("--help").stdout.contains("\n  --replace ")

@@ -55,6 +55,17 @@ test "an unfinished scan or a wrong line stops a delivery" {
   })
 }
 
+test "a folder with no records, or whose last record was edited, stops a delivery" {
+  without_service(() => {
+    write_folder(SampleFolder { ..folder_of([]), ended_at: "2027-01-07T17:03:34.344758Z" })
+    expect_refusal("--deliver q.ndjson out", "has no records")
+
+    folder = folder_of([:feb_2026, :mar_2026, :far_ahead], late: [:jan_2026])
+    write_folder(SampleFolder { ..folder, output: folder.output.replace("odd", "odo") })
+    expect_refusal("--deliver q.ndjson out", "doesn't match the checkpoint")
+  })
+}
+
 test "a delivery makes no request, and doesn't wait for --rate" {
   with_service([10, 20, 30, 40], () => {
     Peers.script = [:page_then([5, 25])]

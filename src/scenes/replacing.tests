@@ -100,9 +100,10 @@ test "--replace leaves a folder alone" {
 test "--replace leaves the export's own files alone, but not others in its folder" {
   without_service(() => {
     write_ten_records()
-    for folder in ["out", "./out/../out", "/here/out"] {
+    for folder in ["out", "out/../out", "./out/../out", "/here/out"] {
       for name in ["records.ndjson", "late.ndjson", "checkpoint.json"] {
-        expect_refusal("--deliver {folder}/{name} --replace out", "already exists")
+        words = "already exists as one of the export's own files"
+        expect_refusal("--deliver {folder}/{name} --replace out", words)
       }
     }
 

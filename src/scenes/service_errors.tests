@@ -71,8 +71,11 @@ test "if the saved cursor has expired, the last key is enough to resume" {
 test "a run gives up when a second cursor expires" {
   with_service([1, 2, 3, 4], () => {
     Peers.script = [:page, :status(410), :page, :status(410)]
-    run = run_export()
-    expect run.exit_code == 1 and run.stderr.ends_with("the cursor has expired\n")
+    expect run_export() == CommandResult {
+      exit_code: 1,
+      stderr: expiry_note + "audit-export: the service says that the cursor has expired\n",
+    }
+
     expect Peers.positions == [0, 0] and Peers.refused_at == [3, 3]
   })
 }

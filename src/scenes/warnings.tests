@@ -221,6 +221,49 @@ test "a folder from an earlier version doesn't say when its scan ended, so it ge
   })
 }
 
+// The scan ended before the record that's dated far ahead, and after the others.
+fn folder_with_end() -> SampleFolder {
+  folder = folder_of([:feb_2026, :mar_2026, :far_ahead], late: [:jan_2026])
+  SampleFolder { ..folder, ended_at: "2027-01-07T17:03:34.329249Z" }
+}
+
+const jan_to_mar: List<Entry> = [:jan_2026, :feb_2026, :mar_2026]
+
+fn receipt_for_jan_to_mar(expected: [Str]) -> Text {
+  hash = "dcf47b780e9905210dbf99b8b63ece5fb45b1602520b798a126958b72e38a9fd"
+  receipt("delivered 3, late 1, outside 1", hash, expected)
+}
+
+test "a saved scan's end is compared with --before" {
+  without_service(() => {
+    write_folder(folder_with_end())
+    expect_delivery("--before 2027-04-01", jan_to_mar, receipt_for_jan_to_mar([early_warning]))
+    expect_delivery("--before 2027-01-07T17:03:34.329249Z", jan_to_mar, receipt_for_jan_to_mar([]))
+  })
+}
+
+test "if both warnings about the range apply, only the one about the records is printed" {
+  without_service(() => {
+    write_folder(folder_with_end())
+    hash = "a7f12af2a86bafb2023c0e4321f305d5236c8627c5d48e51dc3d6de1c8db49fa"
+    printed = receipt("delivered 4, late 1, outside 0", hash, [no_record_warning])
+    expect_delivery("--before 2100-01-01", jan_to_mar + [:far_ahead], printed)
+  })
+}
+
+test "the warning that a scan ended early follows those on shifts and short scans" {
+  without_service(() => {
+    write_folder(SampleFolder {
+      ..folder_with_end(),
+      furthest_line: Entry.mar_2026.line,
+      has_shifted: true,
+    })
+
+    printed = receipt_for_jan_to_mar([shift_warning, short_warning, early_warning])
+    expect_delivery("--before 2027-04-01", jan_to_mar, printed)
+  })
+}
+
 type Hour = Int where 0 <= it <= 9
 type Reach = nowhere | first_page | last_page
 data TimedRun { at: Hour, reach: Reach }
