@@ -1,5 +1,5 @@
-// An export's folder, which has the output file, the late file and the checkpoint. Saving the
-// checkpoint commits a page: whatever was written after it is cut off by the next run.
+// Writes an export's folder. Saving the checkpoint commits a page: whatever was written after it is
+// cut off by the next run.
 import error
 import io
 import json
@@ -7,6 +7,7 @@ import time
 import ./checkpoint { Checkpoint, Counts }
 import ./folders { prepare_folder, sync_folder }
 import ./key_set { are_keys_of, first_sightings, read_keys }
+import ./layout { Found, checkpoint_path, late_path, load_checkpoint, mismatch, output_path }
 import ./lines { all_read_back, file_of }
 import ./lookup
 import ./merge { is_increasing, merge }
@@ -29,10 +30,6 @@ pub type Archive {
       and @checkpoint.scan.counts == old @checkpoint.scan.counts
       and @checkpoint.scan.next_cursor == old @checkpoint.scan.next_cursor
   }
-
-pub fn output_path(folder: Path) -> Path { "{folder}/records.ndjson" }
-pub fn late_path(folder: Path) -> Path { "{folder}/late.ndjson" }
-pub fn checkpoint_path(folder: Path) -> Path { "{folder}/checkpoint.json" }
 
 // Starts an export in the folder, or takes up the one that's there. The lock on the output file
 // keeps other runs out until the Archive is dropped.
@@ -117,10 +114,6 @@ pub fn Archive.open(folder: Path, source: Str) -> Archive {
 fn is_in_file(checkpoint: Checkpoint, output: io.Appender) -> Bool {
   checkpoint.records_size <= output.size
     and lookup.last_key(output.file, checkpoint.records_size) == checkpoint.last_key
-}
-
-pub fn mismatch(file: io.File) -> error.Error {
-  error.other("{file.name} doesn't match the checkpoint")
 }
 
 // How many records the late file has, from this scan and earlier ones.
@@ -247,31 +240,6 @@ pub fn Archive.add_page(edit self, page: Page) {
   @checkpoint = next
 }
 
-pub fn load_checkpoint(folder: Path) -> Checkpoint? {
-  // It returns what the file says, and none only if there's no file.
-  claim before io.read(path, _) { path == checkpoint_path(folder) }
-  claim every saved: Checkpoint {
-    every io.read(_, _) returned text {
-      if json.means_as_saved(json.unmarked(text), saved) and is_utf8(json.unmarked(text)) {
-        succeeds and result == saved
-      }
-    }
-  }
-
-  claim if succeeds {
-    match result {
-      some(checkpoint) => any io.read(_, _) returned text {
-        json.means_as_saved(json.unmarked(text), checkpoint)
-      }
-      none => io.read failed io.Error { reason: :missing, .. }
-    }
-  }
-
-  path = checkpoint_path(folder)
-  saved = io.read(path) catch io.Error { reason: :missing, .. } { return none }
-  json.decode_saved<Checkpoint>(saved) catch e { fail error.other("{path} is damaged: {e}") }
-}
-
 fn save_checkpoint(folder: Path, checkpoint: Checkpoint) {
   // All that it writes is the checkpoint, durably and where `load_checkpoint` looks for it.
   claim never uses files except [io.save]
@@ -304,9 +272,6 @@ spec fn Archive.has_output(self, found: [u8], records: [Record]) -> Bool {
     and @checkpoint.last_key == records.last()?.key
     and @checkpoint.records_size == @output.size
 }
-
-// What the two files held when they were opened.
-pub data Found { output: List<u8>, late: List<u8> }
 
 // Whether the two files are exactly these records, and the checkpoint and `late_keys` agree.
 spec fn Archive.has_files(self, found: Found, files: Files) -> Bool {

@@ -2,9 +2,9 @@
 import codec
 import error
 import io
-import ./archive { Found, mismatch }
-import ./finished { Finished, is_own_file }
+import ./finished { Finished }
 import ./folders { sync_folder }
+import ./layout { Found, is_own_file, mismatch }
 import ./lines { file_of }
 import ./merge { is_increasing }
 import ./model { Files }

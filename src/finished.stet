@@ -1,9 +1,8 @@
 // An export's folder, opened only to be read, between one scan and the next.
 import error
-import file_details
 import io
-import ./archive { Found, checkpoint_path, late_path, load_checkpoint, output_path }
 import ./checkpoint { Checkpoint }
+import ./layout { Found, late_path, load_checkpoint, output_path }
 import ./model { Files }
 import ./record_reader { begins_with }
 
@@ -51,32 +50,6 @@ fn open_regular(path: Path) -> io.File {
   file = io.open(path)
   if file.stat().kind is not :file { fail file.error(:not_file) }
   file
-}
-
-// Whether replacing the file at `path` would replace one of the folder's three, however the path is
-// spelled. A link to one of them, hard or symbolic, is a name of its own.
-pub fn is_own_file(folder: Path, path: Path) -> Bool {
-  claim never uses files except [files.read]
-
-  found = file_details.metadata(path, follow: false) else return false
-  [output_path(folder), late_path(folder), checkpoint_path(folder)].any(own => {
-    file_details.metadata(own, follow: true) is some(file)
-      and file.is_same_file(found)
-      and (file.links == 1 or io.is_within(path, own) or has_name_in(folder, path, own))
-  })
-}
-
-// Comparing paths isn't enough, since a folder may be mounted twice, and a disk may ignore case.
-fn has_name_in(folder: Path, path: Path, own: Path) -> Bool {
-  (some(name), some(own_name)) = (path.name(), own.name()) else return false
-  if not name.bytes.equals_no_case_ascii(own_name.bytes) { return false }
-
-  parent = match FileInfo.open_parent(path, :read) {
-    :ok(handle) => io.File.of(handle, path.display())
-    :failed(reason) => fail io.error(path, reason)
-  }
-
-  io.stat(folder)?.is_same_file(parent.stat()) == true
 }
 
 // Whether the checkpointed parts of the two files are these records, in any order.

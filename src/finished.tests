@@ -1,3 +1,4 @@
+import file_details
 import system { FakeDisk }
 import ./archive { Archive }
 import ./samples { sample_key, sample_records }
@@ -69,41 +70,4 @@ test "a read-only folder can be opened for reading" {
   for name in io.list_names("out") { file_details.chmod("out/{name}", 0o400) }
   file_details.chmod("out", 0o500)
   expect Finished.open("out").checkpoint.last_key == sample_key(1)
-}
-
-test "a folder's own files are known however they're spelled, and links to them aren't its own" {
-  export_page([1], none)
-  name = each("records.ndjson", "late.ndjson", "checkpoint.json")
-  io.make_folders("backup")
-  file_details.make_symlink("out", "alias")
-  file_details.make_symlink_below(io.Folder.open_to_edit("."), "symbolic", "out/{name}")
-  io.copy_file("out/{name}", "./{name}")
-
-  var others: List<Path> = ["symbolic", "./{name}", "out/missing", "out"]
-  if each(false, true) {
-    hard_links: List<Path> = ["hard", "out/hard", "backup/{name}"]
-    for link in hard_links { file_details.make_hard_link("out/{name}", link) }
-    others.append(hard_links)
-  }
-
-  Fs.ignores_case = true
-  own: List<Path> = [
-    "out/{name}",
-    "alias/{name}",
-    "backup/../out/./{name}",
-    "OUT/{name.upper_ascii()}",
-  ]
-  folders: List<Path> = ["out", "alias", "/here/out/"]
-  for folder in folders {
-    expect own.all(path => is_own_file(folder, path))
-    expect not others.any(path => is_own_file(folder, path))
-  }
-}
-
-test "if one of a folder's files is a symbolic link, the file that it leads to is the folder's own" {
-  export_page([1], none)
-  io.rename("out/records.ndjson", "out/moved")
-  file_details.make_symlink("moved", "out/records.ndjson")
-  if each(false, true) { file_details.make_hard_link("out/moved", "hard") }
-  expect is_own_file("out", "out/moved") and not is_own_file("out", "hard")
 }
