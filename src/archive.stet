@@ -119,12 +119,8 @@ fn is_in_file(checkpoint: Checkpoint, output: io.Appender) -> Bool {
 // How many records the late file has, from this scan and earlier ones.
 pub fn Archive.late_total(self) -> Size { @late_keys.size }
 
-// Readies the scan to go back to its first page, which then isn't taken for a shift. The last key
-// stays, so nothing is written twice. So does the cursor, which shows that the scan isn't over.
-pub fn Archive.restart_scan(edit self) {
-  @checkpoint.scan.furthest_key = none
-  @checkpoint.scan.has_shifted = false
-}
+// Readies the scan to go back to its first page. The last key stays, so nothing is written twice.
+pub fn Archive.restart_scan(edit self) { @checkpoint.scan = @checkpoint.scan.restarted() }
 
 // If this fails, the folder has to be opened again before another page is added.
 pub fn Archive.add_page(edit self, page: Page) {

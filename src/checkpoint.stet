@@ -86,9 +86,24 @@ fn Scan.new() -> Scan {
   Scan { next_cursor: none, furthest_key: none, has_shifted: false, counts, ended_at: none }
 }
 
+// Whether its first page has been saved, and its last hasn't.
+pub fn Scan.is_under_way(self) -> Bool { @next_cursor is not none }
+
+// The scan as it goes back to its first page, which then isn't taken for a shift. Every field is
+// named, so that a new one won't compile until it's decided whether a restart keeps it.
+pub fn Scan.restarted(self) -> Scan {
+  Scan {
+    next_cursor: @next_cursor,  // The scan is still under way, so its counts carry on.
+    furthest_key: none,
+    has_shifted: false,
+    counts: @counts,
+    ended_at: @ended_at,
+  }
+}
+
 pub fn Scan.after_page(self, page: Page, counts: Counts, now: Moment) -> Scan {
   // The page that follows a scan's last begins a new one.
-  so_far = if @next_cursor is none { Scan.new() } else { self }
+  so_far = if @is_under_way() { self } else { Scan.new() }
   var keys = page.records.map(sent => sent.key)
   if so_far.furthest_key is some(key) { keys.push(key) }
 

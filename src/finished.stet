@@ -36,7 +36,7 @@ pub fn Finished.open(folder: Path) -> Finished {
 
   late = open_regular(late_path(folder))
   checkpoint = load_checkpoint(folder) else fail error.other("{folder} has no checkpoint")
-  if checkpoint.scan.next_cursor is not none {
+  if checkpoint.scan.is_under_way() {
     fail error.other("{folder} has an unfinished scan, so run the export again first")
   }
 
