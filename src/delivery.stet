@@ -1,5 +1,4 @@
 // Merges a finished export's two files into one, for a range of times.
-import codec
 import error
 import io
 import ./finished { Finished }
@@ -10,20 +9,9 @@ import ./merge { is_increasing }
 import ./model { Files }
 import ./new_file { NewFile }
 import ./range { Range }
+import ./receipt { Receipt, Tally, warnings_for }
 import ./record { Record, RecordKey }
 import ./record_reader { RecordReader, WrongLine, begins_with }
-
-// The late records are among the delivered ones.
-pub data Tally { delivered: Int = 0, late: Int = 0, outside: Int = 0 }
-
-pub data Receipt {
-  tally: Tally,
-  sha256: [u8; 32],
-  has_shifted: Bool,
-  is_short: Bool,
-  may_not_be_over: Bool,  // by the records' times
-  has_ended_early: Bool,  // by the clock
-}
 
 // It's offered each of the folder's records, in order, and writes those that are in the range.
 type Selection {
@@ -109,15 +97,8 @@ pub fn deliver(folder: Path, range: Range, target: Path, may_replace: Bool = fal
     fail e
   }
 
-  has_ended = selection.last_key is some(highest) and range.is_over_by(highest)
-  Receipt {
-    tally: selection.tally,
-    sha256,
-    has_shifted: finished.checkpoint.scan.has_shifted,
-    is_short: finished.checkpoint.is_scan_short(),
-    may_not_be_over: range.before is not none and not has_ended,
-    has_ended_early: finished.checkpoint.scan.ended_at is some(when) and range.ends_after(when),
-  }
+  warnings = warnings_for(finished.checkpoint, range, selection.last_key)
+  Receipt { tally: selection.tally, sha256, warnings }
 }
 
 // The late records are held in memory, and the output file is read once, a line at a time.
@@ -264,35 +245,7 @@ fn Selection.offer(edit self, record: Record, is_late: Bool) -> Bool {
   true
 }
 
-pub fn Receipt.lines(self) -> List<Text> {
-  var lines: List<Text> = [
-    "delivered {@tally.delivered}, late {@tally.late}, outside {@tally.outside}",
-    "sha256 {codec.hex(@sha256)}",
-  ]
-
-  if @has_shifted {
-    lines.push("warning: pages shifted in the last scan, so records may be missing")
-  }
-
-  if @is_short {
-    lines.push(
-      "warning: the last scan stopped short of the newest record, so records may be missing"
-    )
-  }
-
-  if @may_not_be_over {
-    lines.push("warning: no record is at or after --before, so the range may not be over")
-  } else if @has_ended_early {
-    lines.push("warning: the last scan ended earlier than --before, so the range may not be over")
-  }
-
-  lines
-}
-
 // ## Terms for the claims
-
-// Whether all that it prints is the counts and the hash.
-spec fn Receipt.is_clean(self) -> Bool { @lines().size == 2 }
 
 // A claim can only range over lists of any length if they're in a spec type.
 spec data Delivered { records: [Record] }
@@ -312,12 +265,6 @@ spec fn are_those_in(records: [Record], files: Files, range: Range) -> Bool {
     records.has(each)
       == ((files.output.has(each) or files.late.has(each)) and range.covers(each.key))
   }
-}
-
-spec fn Tally.counts(self, files: Files, range: Range) -> Bool {
-  @late == files.late.count(each => range.covers(each.key))
-    and @delivered == @late + files.output.count(each => range.covers(each.key))
-    and @delivered + @outside == files.output.size + files.late.size
 }
 
 // Whether the file has the chosen records, which are in order, and the next one will follow them.

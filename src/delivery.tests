@@ -2,6 +2,7 @@ import sha256
 import system { FakeDisk }
 import time
 import ./archive { Archive }
+import ./receipt { Warning }
 import ./sample_folder { SampleFolder }
 import ./samples { sample_file, sample_key, sample_line, sample_records }
 import ./service { Page }
@@ -52,6 +53,18 @@ test "whatever pages an export got, a delivery matches a simple model" (
   wanted = all.keys().sorted().filter(number => (from else 0) <= number / 3 < (before else 99))
   late = io.read_text("data/late.ndjson")
   expect io.read_text("out") == sample_file(wanted) and folder_files() == had
+
+  // Each page was a scan, and the last had only 12.
+  var warnings = List<Warning>()
+  if all.any(number => number > 12) { warnings.push(:short) }
+  if before is some(end) {
+    if all.all(number => number / 3 < end) {
+      warnings.push(:no_later_record)
+    } else if Clock.now() < sample_key(3 * end).time.moment() {
+      warnings.push(:scan_ended_early)
+    }
+  }
+
   expect receipt == Receipt {
     tally: Tally {
       delivered: wanted.size,
@@ -59,10 +72,7 @@ test "whatever pages an export got, a delivery matches a simple model" (
       outside: all.size - wanted.size,
     },
     sha256: sha256.sha256(sample_file(wanted)),
-    has_shifted: false,
-    is_short: all.any(number => number > 12),  // Each page was a scan, and the last had only 12.
-    may_not_be_over: before is some(end) and all.all(number => number / 3 < end),
-    has_ended_early: before is some(end) and Clock.now() < sample_key(3 * end).time.moment(),
+    warnings,
   }
 }
 
