@@ -1,8 +1,8 @@
 // Follows the service's cursors from the checkpoint to the last page.
 import error
-import io
 import ./archive { Archive }
 import ./service { BadCursor, Service }
+import ./stderr
 
 pub fn finish_scan(service: Service, edit archive: Archive) {
   proved require archive.is_committed()
@@ -33,8 +33,7 @@ pub fn finish_scan(service: Service, edit archive: Archive) {
   // A run only starts over once, or cursors that are always refused would keep it going forever.
   saved_cursor = archive.checkpoint.scan.next_cursor
   follow_cursors(service, edit archive, saved_cursor) catch BadCursor(bad) {
-    reason = if bad is :expired { "the cursor has expired" } else { "{bad}" }
-    io.print_error("audit-export: {reason}, so the scan starts again")
+    stderr.note("{bad.restart_reason()}, so the scan starts again")
     archive.restart_scan()
     follow_cursors(service, edit archive, none)
   }

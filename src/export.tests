@@ -1,6 +1,7 @@
 // These tests script the service's bytes on a simulated socket, and watch the order of calls.
 import client
 import fake_net
+import io
 import system { FakeDisk }
 import test_peers { Step, response_steps, with_peers }
 import web

@@ -5,7 +5,6 @@
 // neither.
 import cli
 import error
-import io
 import settings
 import system
 import web
@@ -14,6 +13,7 @@ import ./delivery { deliver }
 import ./export
 import ./range { Range }
 import ./service { PageSize, Rate, Service }
+import ./stderr
 
 // Exports every audit record from the service at AUDIT_URL to FOLDER/records.ndjson. Run it again
 // to resume an export that was interrupted, or to rescan one that has finished. With --deliver, it
@@ -74,29 +74,25 @@ fn export_to(folder: Path, service: Service) -> Archive {
 // Prints the counts, after any reason that the output file doesn't have every record.
 fn report(archive: Archive) {
   if archive.late_total() > 0 {
-    io.print_error(
-      "audit-export: late.ndjson has {archive.late_total().with_noun("record", "records")}"
-    )
+    stderr.note("late.ndjson has {archive.late_total().with_noun("record", "records")}")
   }
 
   scan = archive.checkpoint.scan
   if scan.has_shifted {
-    io.print_error(
-      "audit-export: pages shifted, so records may have been skipped; run again to rescan"
-    )
+    stderr.note("pages shifted, so records may have been skipped; run again to rescan")
   }
 
   if archive.checkpoint.is_scan_short() {
-    io.print_error("audit-export: the scan stopped short of the newest record; run again to rescan")
+    stderr.note("the scan stopped short of the newest record; run again to rescan")
   }
 
   Console.print(scan.counts.summary())
 }
 
 fn run_delivery(options: Options, target: Path) -> u8 {
-  range = Range.parse(options.from, options.before) catch e { return report_usage(e.message) }
+  range = Range.parse(options.from, options.before) catch e { return stderr.usage_error(e.message) }
   receipt = deliver(options.folder.path(), range, target, options.replace) catch e {
-    return io.report(1, "audit-export: {e}")
+    return stderr.stop(1, e)
   }
 
   for line in receipt.lines() { Console.print(line) }
@@ -115,19 +111,15 @@ table stray_options(has_replace: Bool, has_from: Bool, has_before: Bool) -> LogL
   false | false | false => none
 }
 
-fn report_usage(message: LogLine) -> u8 { cli.report(cli.invalid("audit-export", message)) }
-
 fn main() -> u8 {
   system.private_file_modes()
-  options = cli.read<Options>("audit-export") catch e { return cli.report(e) }
+  options = cli.read<Options>(stderr.command_name) catch e { return cli.report(e) }
   if options.deliver is some(target) { return run_delivery(options, target.path()) }
   stray = stray_options(options.replace, options.from is not none, options.before is not none)
-  if stray is some(message) { return report_usage(message) }
+  if stray is some(message) { return stderr.usage_error(message) }
 
-  service = configured_service(options) catch e { return io.report(2, "audit-export: {e}") }
-  archive = export_to(options.folder.path(), service) catch e {
-    return io.report(1, "audit-export: {e}")
-  }
+  service = configured_service(options) catch e { return stderr.stop(2, e) }
+  archive = export_to(options.folder.path(), service) catch e { return stderr.stop(1, e) }
 
   report(archive)
   0

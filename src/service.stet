@@ -38,6 +38,14 @@ pub BadCursor is Shown {
   }
 }
 
+// Why the scan starts again. `text` is for a cursor that stops the run.
+pub fn BadCursor.restart_reason(self) -> Text {
+  match self {
+    :expired => "the cursor has expired"
+    :refused(_) => "{self}"
+  }
+}
+
 // Whether the client allows one request at a time, with a gap that fits `rate` in a minute.
 pub spec fn Service.keeps_to(self, rate: Rate) -> Bool {
   @api.max_rate is some(limit) and limit.n == 1 and limit.per.ms() * rate >= 60_000
