@@ -1,10 +1,37 @@
-// Follows the service's cursors from the checkpoint to the last page.
+// An export, which follows the service's cursors from the checkpoint to the last page.
 import error
 import ./archive { Archive }
 import ./service { BadCursor, Service }
 import ./stderr
 
-pub fn finish_scan(service: Service, edit archive: Archive) {
+pub fn export_to(folder: Path, service: Service) -> Archive {
+  var archive = Archive.open(folder, service.fingerprint)
+
+  // The client only counts this run's requests, and the folder's last run may have just made one.
+  service.wait_one_gap()
+  finish_scan(service, edit archive)
+  archive
+}
+
+// Each reason that the output file of a finished scan may not have every record.
+pub fn closing_notes(archive: Archive) -> List<Text> {
+  var notes = List<Text>()
+  if archive.late_total() > 0 {
+    notes.push("late.ndjson has {archive.late_total().with_noun("record", "records")}")
+  }
+
+  if archive.checkpoint.scan.has_shifted {
+    notes.push("pages shifted, so records may have been skipped; run again to rescan")
+  }
+
+  if archive.checkpoint.is_scan_short() {
+    notes.push("the scan stopped short of the newest record; run again to rescan")
+  }
+
+  notes
+}
+
+fn finish_scan(service: Service, edit archive: Archive) {
   proved require archive.is_committed()
 
   // Each page is added, which saves its checkpoint, before the next is requested.

@@ -10,7 +10,7 @@ import system
 import web
 import ./archive { Archive }
 import ./delivery { deliver }
-import ./export
+import ./export { closing_notes, export_to }
 import ./range { Range }
 import ./service { PageSize, Rate, Service }
 import ./stderr
@@ -57,36 +57,29 @@ claim before Disk.draft_in_turn(_, _, overwrite, _) {
   overwrite is :nothing or any cli.read<Options>(_, _, _, _, _) returned options { options.replace }
 }
 
-fn configured_service(options: Options) -> Service {
-  url = settings.url("AUDIT_URL") else fail error.other("AUDIT_URL isn't set")
-  Service.new(url, web.bearer_from_env("AUDIT_TOKEN", url), options.page_size, options.rate)
+fn main() -> u8 {
+  // This is what keeps an export's files private, even in a folder that isn't. Without it, they'd
+  // get whatever permissions the umask allows.
+  system.private_file_modes()
+
+  options = cli.read<Options>(stderr.command_name) catch e { return cli.report(e) }
+  match options.deliver {
+    some(target) => run_delivery(options, target.path())
+    none => run_export(options)
+  }
 }
 
-fn export_to(folder: Path, service: Service) -> Archive {
-  var archive = Archive.open(folder, service.fingerprint)
+// Each job checks its options, does its work and prints its result. A failure in the first step
+// exits with 2, and one in the second with 1.
 
-  // The client only counts this run's requests, and the folder's last run may have just made one.
-  service.wait_one_gap()
-  export.finish_scan(service, edit archive)
-  archive
-}
+fn run_export(options: Options) -> u8 {
+  if stray_options(options) is some(message) { return stderr.usage_error(message) }
+  service = configured_service(options) catch e { return stderr.stop(2, e) }
+  archive = export_to(options.folder.path(), service) catch e { return stderr.stop(1, e) }
 
-// Prints the counts, after any reason that the output file doesn't have every record.
-fn report(archive: Archive) {
-  if archive.late_total() > 0 {
-    stderr.note("late.ndjson has {archive.late_total().with_noun("record", "records")}")
-  }
-
-  scan = archive.checkpoint.scan
-  if scan.has_shifted {
-    stderr.note("pages shifted, so records may have been skipped; run again to rescan")
-  }
-
-  if archive.checkpoint.is_scan_short() {
-    stderr.note("the scan stopped short of the newest record; run again to rescan")
-  }
-
-  Console.print(scan.counts.summary())
+  for note in closing_notes(archive) { stderr.note(note) }
+  Console.print(archive.checkpoint.scan.counts.summary())
+  0
 }
 
 fn run_delivery(options: Options, target: Path) -> u8 {
@@ -99,28 +92,19 @@ fn run_delivery(options: Options, target: Path) -> u8 {
   0
 }
 
-// What's wrong with these options in a run that doesn't deliver.
-table stray_options(has_replace: Bool, has_from: Bool, has_before: Bool) -> LogLine? {
-  true  | true  | true  => "--replace, --from and --before need --deliver"
-  true  | true  | false => "--replace and --from need --deliver"
-  true  | false | true  => "--replace and --before need --deliver"
-  true  | false | false => "--replace needs --deliver"
-  false | true  | true  => "--from and --before need --deliver"
-  false | true  | false => "--from needs --deliver"
-  false | false | true  => "--before needs --deliver"
-  false | false | false => none
+// Names the options that only a delivery takes, if an export was given any.
+fn stray_options(options: Options) -> LogLine? {
+  var names = List<Text>()
+  if options.replace { names.push("--replace") }
+  if options.from is not none { names.push("--from") }
+  if options.before is not none { names.push("--before") }
+
+  last = try names.pop()
+  subject = if names.is_empty() { "{last} needs" } else { "{names.join(", ")} and {last} need" }
+  system.unquoted_line("{subject} --deliver")
 }
 
-fn main() -> u8 {
-  system.private_file_modes()
-  options = cli.read<Options>(stderr.command_name) catch e { return cli.report(e) }
-  if options.deliver is some(target) { return run_delivery(options, target.path()) }
-  stray = stray_options(options.replace, options.from is not none, options.before is not none)
-  if stray is some(message) { return stderr.usage_error(message) }
-
-  service = configured_service(options) catch e { return stderr.stop(2, e) }
-  archive = export_to(options.folder.path(), service) catch e { return stderr.stop(1, e) }
-
-  report(archive)
-  0
+fn configured_service(options: Options) -> Service {
+  url = settings.url("AUDIT_URL") else fail error.other("AUDIT_URL isn't set")
+  Service.new(url, web.bearer_from_env("AUDIT_TOKEN", url), options.page_size, options.rate)
 }
