@@ -34,8 +34,8 @@
 - A scan that an earlier version started again resumes with the counts that it saved, which lack what came before that restart.
 
 ### The folder
-- A folder is refused, and its records are left alone, if they have no checkpoint or don't match it. An export needs the checkpoint's key on the last line that it covers, and whole records in the part of late.ndjson that it covers.
-- What an export cuts off after the checkpointed part of either file stays off after a power cut.
+- A folder is refused, and its records are left alone, if they have no checkpoint or don't match it, or if an export finds that they came from another AUDIT_URL. An export needs the checkpoint's key on the last line that it covers, and whole records in the part of late.ndjson that it covers.
+- A delivery ignores whatever follows the checkpointed part of either file. What an export cuts off there stays off after a power cut.
 - An export stops at its next page if either file is moved, replaced, cut or added to while it's going.
 - A run is refused with `can't be synced` whatever the reason that the sync fails, so a failing disk gets those words too.
 - A new checkpoint.json, and its draft, take the permissions of the one that they replace.

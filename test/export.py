@@ -86,3 +86,8 @@ numbers[:] = range(400_000)
 assert run_export() == "kept 1, dropped 399999, late 199999\n"
 assert holds("records.ndjson", [*evens, 399_999])
 assert holds("late.ndjson", range(1, 399_999, 2))
+
+# The library says this, and a scene's standard error doesn't have it.
+numbers.clear()
+os.mkdir("shared", 0o755)
+assert "chmod 700" in subprocess.run([command[0], "shared"], check=True, capture_output=True, text=True).stderr
